@@ -1,0 +1,17 @@
+# Notes
+
+## Open questions about the spec
+- **How brief is "even briefly"?** We take the strict reading. While a piece moves from one square
+  to the next it stands on both, so one path has to be clear of both. A piece can't close her last
+  path in the same step that opens another.
+- **Who bolts a piece down?** The spec says that delivered pieces become walls, so a piece is bolted
+  as soon as a slide ends with it exactly on its own foundation. Sliding across doesn't bolt it.
+
+## Rules that must always hold
+1. She can always walk from her front door to the street, even in the middle of a slide.
+2. A piece that is bolted down never moves again.
+3. Pieces keep their shapes, stay on the lot, and never share a square with each other or with the
+   cottage.
+4. Every site that I'm dealt can be finished, and its par is the length of a sequence that does it.
+5. A slide that breaks none of these rules is never refused, and one that's refused changes nothing.
+6. Following the hints finishes the site, and I'm only told that it's hopeless when it is.
