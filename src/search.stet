@@ -78,6 +78,20 @@ pub fn Survey.solve(self, site: Site) -> List<Slide>? {
   slides
 }
 
+// Returns the site with its pieces as many slides from the plan as they can be, and none of them
+// bolted down. Returns none if some piece is always bolted.
+pub fn Survey.hardest_start(self, site: Site) -> Site? {
+  position = try @slides_left.keys().last_where(each => @board.is_all_loose(each))
+  var pieces = copy site.pieces
+  for index, edit piece in pieces {
+    // Bit numbers run in reading order, so one offset moves every square.
+    offset = first_bit(position, index) - first_bit(@board.finished, index)
+    piece.squares = piece.foundation.map(square => square_at(bit_of(square) + offset))
+  }
+
+  Site.new(site.lot, pieces) else panic("the search only reaches lawful positions")
+}
+
 fn Board.of(site: Site) -> Board {
   lot = site.lot
   row = (u64(1) << lot.width) - 1
@@ -134,6 +148,10 @@ fn Board.is_bolted(self, position: Position, piece: Size) -> Bool {
   first_bit(position, piece) == first_bit(@finished, piece)
 }
 
+fn Board.is_all_loose(self, position: Position) -> Bool {
+  every piece in 0..@shapes.size { not @is_bolted(position, piece) }
+}
+
 fn first_bit(position: Position, piece: Size) -> Int { Int((position >> (8 * piece)) & 0xff) }
 
 fn with_piece(position: Position, piece: Size, squares: Squares) -> Position {
@@ -148,12 +166,14 @@ fn position_of(pieces: [Squares]) -> Position {
 
 fn set_of(squares: [Square]) -> Squares {
   var set: Squares = 0
-  for square in squares {
-    set |= u64(1) << ((square.row + 1) * row_bits + square.column)
-  }
+  for square in squares { set |= u64(1) << bit_of(square) }
 
   set
 }
+
+fn bit_of(square: Square) -> Int { (square.row + 1) * row_bits + square.column }
+
+fn square_at(bit: Int) -> Square { Square { column: bit % row_bits, row: bit / row_bits - 1 } }
 
 inline fn shifted(squares: Squares, direction: Direction) -> Squares {
   match direction {

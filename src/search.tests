@@ -1,3 +1,4 @@
+import ./deal { Deal }
 import ./sketch { sketch }
 
 fn solution(site: Site) -> List<Slide>? {
@@ -66,6 +67,10 @@ test "from every position that a player can reach, it agrees with a plain search
     "..... .....",
     "..CC. .....",
   ]))
+}
+
+test "it agrees with the plain search on sites that are dealt" {
+  expect_agreement(Deal.new(:easy, each(1..=8)).start)
 }
 
 test "pieces don't wrap around the edges of the largest lot" {
