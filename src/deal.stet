@@ -43,6 +43,9 @@ pub type Deal {
 }
   claim finishes(@start, @solution)
 
+// Any number can be dealt, but these are short enough to remember.
+pub fn random_number() -> SiteNumber { 1 + Random.below(99_999) }
+
 // Tries one plan after another until one makes a good puzzle.
 pub fn Deal.new(level: Level, number: SiteNumber) -> Deal {
   var rng = random.stream(number, Int(level))

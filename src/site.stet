@@ -1,7 +1,11 @@
 // The pieces on a lot, and the rules for sliding them. Nothing outside this module can move one.
 import ./lot { Direction, Lot, Square, avoids, is_ground, leads_out }
 
-pub type Kind = beam | slab | stairs
+pub table Kind | noun: Str {
+  beam         | "beam"
+  slab         | "slab"
+  stairs       | "stair unit"
+}
 
 // The two lists have the piece's squares in the same order.
 pub data Piece { kind: Kind, squares: List<Square>, foundation: List<Square> }
@@ -165,7 +169,7 @@ spec fn has_way_out(lot: Lot, pieces: [Piece]) -> Bool {
   }
 }
 
-spec fn keeps_bolted_pieces(before: [Piece], after: [Piece]) -> Bool {
+pub spec fn keeps_bolted_pieces(before: [Piece], after: [Piece]) -> Bool {
   after.size == before.size
     and every i, piece in before { piece.squares != piece.foundation or after[i] == piece }
 }

@@ -1,0 +1,40 @@
+// Reads what the player types.
+import ./lot { Direction }
+import ./site { Distance, Slide }
+
+pub type Command = slide(Slide) | look | help | quit
+
+pub table Mistake | message: Str {
+  unknown_command | "I don't know that command. Try \"a left 2\", or \"help\"."
+  bad_distance    | "Say how many squares to slide, from 1 up, as in \"a left 2\"."
+}
+
+pub fn parse(line: Str) -> Command {
+  text = line.lower_ascii()
+  match text.words().list() {
+    [] | ["look"] => :look
+    ["help"] | ["?"] => :help
+    ["quit"] | ["q"] => :quit
+    else => :slide(parse_slide(text.trim()))
+  }
+}
+
+// Reads "a left 2". The direction may be cut to its first letter, and spaces are optional.
+fn parse_slide(text: Str) -> Slide {
+  letter = text.get(0) else fail Mistake.unknown_command
+  if letter is not 'a'..='z' { fail Mistake.unknown_command }
+
+  rest = text.bytes[1..].trim()
+  word_end = rest.find_where(byte => not byte.is_letter()) else rest.size
+  direction = parse_direction(rest[..word_end]) else fail Mistake.unknown_command
+  distance = parse_distance(rest[word_end..].trim()) else fail Mistake.bad_distance
+  Slide { piece: letter - 'a', direction, distance }
+}
+
+fn parse_direction(word: [u8]) -> Direction? {
+  Direction.all.first_where(each => word == each.name.bytes or word == each.name.bytes[..1])
+}
+
+fn parse_distance(digits: [u8]) -> Distance? {
+  if digits.is_empty() { 1 } else { Distance.of(try digits.parse_digits(10)) }
+}

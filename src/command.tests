@@ -1,0 +1,23 @@
+test "a slide can be spelled out or cut short" {
+  line = each("b left 2", "  B  LEFT  2 ", "b l 2", "bl2", "b\tleft2")
+  expect parse(line) == :slide(Slide { piece: 1, direction: :left, distance: 2 })
+}
+
+test "a slide with no distance goes one square" {
+  expect parse("dd") == :slide(Slide { piece: 3, direction: :down, distance: 1 })
+}
+
+test "a distance is a whole number from 1 up" {
+  distance = each("0", "-1", "1.5", "two", "1 2", "99999999999999999999")
+  expect parse("a up {distance}") fails :bad_distance
+}
+
+test "anything else is refused" {
+  expect parse(
+    each("a", "a 2", "a north", "left", "é up", "1 up", "quit now")
+  ) fails :unknown_command
+}
+
+test "no line makes it panic" (line: Text) {
+  _ = parse(line) catch _ { return }
+}

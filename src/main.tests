@@ -1,0 +1,29 @@
+// These tests run the real main on a simulated machine.
+import server/scenarios { CommandResult, run_command }
+
+fn with_program(scene: fn()) { scenarios.run(main, autostart: false, scene) }
+
+test "it plays the site that's asked for, until the player quits" with scenarios {
+  with_program(() => {
+    run = run_command("--level medium --site 7", input: "help\nquit\nz up\n")
+    expect run.exit_code == 0 and run.stderr == ""
+    expect run.stdout.contains("Site 7 (medium)   Slides: 0")
+    expect run.stdout.ends_with("quit           leave\n")
+  })
+}
+
+test "it deals an easy site by default, and stops at the end of the input" with scenarios {
+  with_program(() => {
+    run = run_command("", input: "z up")
+    expect run.exit_code == 0
+    expect run.stdout.contains("(easy)") and run.stdout.ends_with("There's no piece Z.\n")
+  })
+}
+
+test "a bad option is refused" with scenarios {
+  with_program(() => {
+    expect run_command("--site 0")
+      == CommandResult { exit_code: 2, stderr: "cottage: --site must be at least 1 (see --help)\n" }
+    expect run_command("--level impossible").exit_code == 2
+  })
+}

@@ -1,0 +1,91 @@
+// Carries out the player's commands, and words the replies.
+import ./command
+import ./drawing { draw, piece_letter }
+import ./game { Game }
+import ./site { Refusal, Site, Slide }
+
+const help = """
+  Slide each piece onto its foundation, which has the same letter in lower case.
+  A piece that stops there is bolted down (#), and never moves again.
+  The cottage /^\\ must have a path to the street (░), even in the middle of a slide.
+
+    a left 2       slide piece A two squares: up, down, left or right ("al2" for short)
+    look           draw the site again
+    help           show this
+    quit           leave
+  """
+
+pub fn welcome(game: Game) -> Text {
+  """
+    THE COTTAGE STAYS PUT
+    A tower is going up, and she isn't selling. Slide each piece onto its foundation,
+    and never cut her cottage off from the street. Type "a left 2" to slide, or "help".
+    {view(game)}
+    """
+}
+
+// Returns the reply to a line, or none if the player has quit.
+pub fn respond(edit game: Game, line: Str) -> Text? {
+  wanted = command.parse(line) catch mistake { return mistake.message }
+  match wanted {
+    :slide(slide) => play(edit game, slide)
+    :look => view(game)
+    :help => help
+    :quit => none
+  }
+}
+
+fn play(edit game: Game, slide: Slide) -> Text {
+  game.slide(slide) catch refusal { return explain(game.site, slide, refusal) }
+
+  name = piece_name(game.site, slide.piece)
+  news = if game.site.is_finished() {
+    verdict(game)
+  } else if game.site.pieces[slide.piece].is_bolted() {
+    "You bolt down {name}."
+  } else {
+    "You slide {name} {slide.direction.name} {slide.distance}."
+  }
+
+  "{view(game)}\n{news}"
+}
+
+fn explain(site: Site, slide: Slide, refusal: Refusal) -> Text {
+  reason = match refusal {
+    :no_such_piece => return "There's no piece {piece_letter(slide.piece)}."
+    :bolted => "is bolted down for good"
+    :leaves_lot => "would leave the lot"
+    :hits_cottage => "would hit the cottage"
+    :hits_piece(other) => "would hit {piece_name(site, other)}"
+    :cuts_off_cottage => "would cut the cottage off from the street"
+  }
+
+  "No: {piece_name(site, slide.piece)} {reason}."
+}
+
+fn verdict(game: Game) -> Text {
+  extra = game.slide_count() - game.deal.par()
+  score = if extra == 0 {
+    "That's par, and it can't be done in fewer."
+  } else {
+    "That's {extra} over par."
+  }
+
+  "The tower goes up, and the cottage stays put! You took {game.slide_count()} slides.\n{score}"
+}
+
+fn view(game: Game) -> Text {
+  pieces = game.site.pieces
+  bolted = pieces.count(piece => piece.is_bolted())
+  status = [
+    "Site {game.deal.number} ({game.deal.level.name})",
+    "Slides: {game.slide_count()}",
+    "Par: {game.deal.par()}",
+    "Bolted: {bolted} of {pieces.size}",
+  ]
+  "\n{draw(game.site).join("\n")}\n{status.join("   ")}"
+}
+
+fn piece_name(site: Site, index: Size) -> Text {
+  "{site.pieces[index].kind.noun} {piece_letter(index)}"
+}

@@ -1,0 +1,49 @@
+import ./deal { Deal }
+
+// A shortest solution to this site.
+const solution = ["ad", "bd", "bl", "du2", "dl3", "cu3", "ar3", "au", "bd", "dd"]
+
+fn first_site() -> Game { Game.new(Deal.new(:easy, 1)) }
+
+// Returns the reply to the last line.
+fn say(edit game: Game, lines: [Str]) -> Text {
+  var reply = ""
+  for line in lines {
+    reply = respond(edit game, line) else panic("the game ended")
+  }
+
+  reply
+}
+
+test "a slide counts once, however far it goes" {
+  var game = first_site()
+  expect say(edit game, ["d up 2"])
+    .ends_with("Slides: 1   Par: 10   Bolted: 0 of 4\nYou slide beam D up 2.")
+}
+
+test "a refusal says why, and changes nothing" {
+  var game = first_site()
+  before = say(edit game, ["look"])
+  expect say(edit game, ["a left"]) == "No: stair unit A would leave the lot."
+  expect say(edit game, ["b right"]) == "No: beam B would hit the cottage."
+  expect say(edit game, ["b down"]) == "No: beam B would hit stair unit A."
+  expect say(edit game, ["d left"]) == "No: beam D would cut the cottage off from the street."
+  expect say(edit game, ["e left"]) == "There's no piece E."
+  expect say(edit game, ["look"]) == before
+}
+
+test "a delivered piece is bolted down" {
+  var game = first_site()
+  expect say(edit game, solution[..6]).ends_with("Bolted: 1 of 4\nYou bolt down stair unit C.")
+  expect say(edit game, ["c down"]) == "No: stair unit C is bolted down for good."
+}
+
+test "a finished site is scored against par" {
+  var game = first_site()
+  expect say(edit game, solution)
+    .ends_with("You took 10 slides.\nThat's par, and it can't be done in fewer.")
+
+  game = first_site()
+  _ = say(edit game, ["bl", "br"])
+  expect say(edit game, solution).ends_with("You took 12 slides.\nThat's 2 over par.")
+}
