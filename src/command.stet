@@ -2,7 +2,7 @@
 import ./lot { Direction }
 import ./site { Distance, Slide }
 
-pub type Command = slide(Slide) | look | help | quit
+pub type Command = slide(Slide) | hint | look | help | quit
 
 pub table Mistake | message: Str {
   unknown_command | "I don't know that command. Try \"a left 2\", or \"help\"."
@@ -13,6 +13,7 @@ pub fn parse(line: Str) -> Command {
   text = line.lower_ascii()
   match text.words().list() {
     [] | ["look"] => :look
+    ["hint"] | ["h"] => :hint
     ["help"] | ["?"] => :help
     ["quit"] | ["q"] => :quit
     else => :slide(parse_slide(text.trim()))

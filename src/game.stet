@@ -1,5 +1,5 @@
 // One player's attempt at one deal.
-import ./deal { Deal }
+import ./deal { Deal, finishes }
 import ./site { Site, Slide, keeps_bolted_pieces }
 
 pub type Game { pub readonly deal: Deal, pub readonly site: Site, history: List<Slide> }
@@ -15,4 +15,13 @@ pub fn Game.slide(edit self, slide: Slide) {
 
   @site.slide(slide)
   @history.push(slide)
+}
+
+// Returns a shortest sequence that finishes the site from here, or none if it's hopeless.
+pub fn Game.solve(self) -> List<Slide>? {
+  claim if result is some(slides) { finishes(@site, slides) }
+
+  slides = try @deal.survey.solve(@site)
+  if not finishes(@site, slides) { panic("the search and the rules disagree") }
+  slides
 }

@@ -10,10 +10,13 @@ const help = """
   The cottage /^\\ must have a path to the street (░), even in the middle of a slide.
 
     a left 2       slide piece A two squares: up, down, left or right ("al2" for short)
+    hint           suggest the next slide of a shortest solution
     look           draw the site again
     help           show this
     quit           leave
   """
+
+const hopeless = "What's bolted down is in the way, so this site can't be finished."
 
 pub fn welcome(game: Game) -> Text {
   """
@@ -29,6 +32,7 @@ pub fn respond(edit game: Game, line: Str) -> Text? {
   wanted = command.parse(line) catch mistake { return mistake.message }
   match wanted {
     :slide(slide) => play(edit game, slide)
+    :hint => hint(game)
     :look => view(game)
     :help => help
     :quit => none
@@ -42,12 +46,20 @@ fn play(edit game: Game, slide: Slide) -> Text {
   news = if game.site.is_finished() {
     verdict(game)
   } else if game.site.pieces[slide.piece].is_bolted() {
-    "You bolt down {name}."
+    warning = if game.solve() is none { "\n{hopeless}" } else { "" }
+    "You bolt down {name}.{warning}"
   } else {
     "You slide {name} {slide.direction.name} {slide.distance}."
   }
 
   "{view(game)}\n{news}"
+}
+
+fn hint(game: Game) -> Text {
+  slides = game.solve() else return hopeless
+  next = slides.first() else return "Every piece is bolted down."
+  line = "{piece_letter(next.piece).lower_ascii()} {next.direction.name} {next.distance}"
+  "Try \"{line}\". You can finish in {slides.size.with_noun("slide", "slides")}."
 }
 
 fn explain(site: Site, slide: Slide, refusal: Refusal) -> Text {

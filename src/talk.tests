@@ -1,4 +1,4 @@
-import ./deal { Deal }
+import ./deal { Deal, Level, SiteNumber }
 
 // A shortest solution to this site.
 const solution = ["ad", "bd", "bl", "du2", "dl3", "cu3", "ar3", "au", "bd", "dd"]
@@ -46,4 +46,28 @@ test "a finished site is scored against par" {
   game = first_site()
   _ = say(edit game, ["bl", "br"])
   expect say(edit game, solution).ends_with("You took 12 slides.\nThat's 2 over par.")
+}
+
+test "a hint names the next slide, and doesn't make it" {
+  var game = first_site()
+  expect say(edit game, ["hint"]) == `Try "a down 1". You can finish in 10 slides.`
+  expect game.slide_count() == 0
+  _ = say(edit game, solution)
+  expect say(edit game, ["hint"]) == "Every piece is bolted down."
+}
+
+test "typing each hint finishes a site at par" (level: Level, number: SiteNumber) {
+  var game = Game.new(Deal.new(level, number))
+  for _ in 0..game.deal.par() {
+    suggestion = say(edit game, ["hint"]).split('"').list()[1]
+    _ = say(edit game, [suggestion])
+  }
+
+  expect game.site.is_finished() and game.slide_count() == game.deal.par()
+}
+
+test "the player is told as soon as a bolted piece makes the site hopeless" {
+  var game = Game.new(Deal.new(:easy, 2))
+  expect say(edit game, ["cd", "cr"]).ends_with("You bolt down stair unit C.\n{hopeless}")
+  expect say(edit game, ["hint"]) == hopeless
 }
