@@ -2,7 +2,7 @@
 import ./lot { Direction }
 import ./site { Distance, Slide }
 
-pub type Command = slide(Slide) | hint | look | help | quit
+pub type Command = slide(Slide) | hint | undo | restart | look | help | quit
 
 pub table Mistake | message: Str {
   unknown_command | "I don't know that command. Try \"a left 2\", or \"help\"."
@@ -14,6 +14,8 @@ pub fn parse(line: Str) -> Command {
   match text.words().list() {
     [] | ["look"] => :look
     ["hint"] | ["h"] => :hint
+    ["undo"] | ["u"] => :undo
+    ["restart"] => :restart
     ["help"] | ["?"] => :help
     ["quit"] | ["q"] => :quit
     else => :slide(parse_slide(text.trim()))

@@ -1,9 +1,12 @@
 // One player's attempt at one deal.
 import ./deal { Deal, finishes }
+import ./lot { opposite }
 import ./site { Site, Slide, keeps_bolted_pieces }
 
 pub type Game { pub readonly deal: Deal, pub readonly site: Site, history: List<Slide> }
-  claim every method { keeps_bolted_pieces((old self).site.pieces, @site.pieces) }
+  claim every method except [restart] { keeps_bolted_pieces((old self).site.pieces, @site.pieces) }
+
+pub type CannotUndo = no_slides | bolted
 
 pub fn Game.new(take deal: Deal) -> Game { Game { site: deal.start, deal, history: [] } }
 
@@ -15,6 +18,27 @@ pub fn Game.slide(edit self, slide: Slide) {
 
   @site.slide(slide)
   @history.push(slide)
+}
+
+// Slides the last piece back. That goes through the rules too, so it can't lift a bolted piece.
+pub fn Game.undo(edit self) {
+  claim @slide_count() == (old self).slide_count() - if succeeds { 1 } else { 0 }
+
+  last = @history.last() else fail CannotUndo.no_slides
+  @site.slide(Slide { ..last, direction: opposite(last.direction) }) catch refusal {
+    if refusal is :bolted { fail CannotUndo.bolted }
+    panic("a loose piece can always go back the way that it came")
+  }
+
+  _ = @history.pop()
+}
+
+// Gives up this attempt, and begins another on the same deal.
+pub fn Game.restart(edit self) {
+  claim @site == @deal.start and @slide_count() == 0
+
+  @site = @deal.start
+  @history.clear()
 }
 
 // Returns a shortest sequence that finishes the site from here, or none if it's hopeless.

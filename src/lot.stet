@@ -19,6 +19,13 @@ pub type Depth = Int where 2 <= it <= 6
 pub data Lot { width: Width, depth: Depth, cottage: Square }
   where 0 <= cottage.column < width and 0 <= cottage.row < depth - 1
 
+pub table opposite(direction: Direction) -> Direction {
+  :up    => :down
+  :down  => :up
+  :left  => :right
+  :right => :left
+}
+
 pub fn Square.moved(self, direction: Direction) -> Square {
   Square { column: @column + direction.columns, row: @row + direction.rows }
 }

@@ -11,12 +11,15 @@ const help = """
 
     a left 2       slide piece A two squares: up, down, left or right ("al2" for short)
     hint           suggest the next slide of a shortest solution
+    undo           take back a slide, unless it bolted a piece down
+    restart        begin this site again
     look           draw the site again
     help           show this
     quit           leave
   """
 
-const hopeless = "What's bolted down is in the way, so this site can't be finished."
+const hopeless =
+  "What's bolted down is in the way, so this site can't be finished. Type \"restart\"."
 
 pub fn welcome(game: Game) -> Text {
   """
@@ -33,6 +36,11 @@ pub fn respond(edit game: Game, line: Str) -> Text? {
   match wanted {
     :slide(slide) => play(edit game, slide)
     :hint => hint(game)
+    :undo => undo(edit game)
+    :restart => {
+      game.restart()
+      view(game)
+    }
     :look => view(game)
     :help => help
     :quit => none
@@ -53,6 +61,17 @@ fn play(edit game: Game, slide: Slide) -> Text {
   }
 
   "{view(game)}\n{news}"
+}
+
+fn undo(edit game: Game) -> Text {
+  game.undo() catch reason {
+    return match reason {
+      :no_slides => "There's no slide to take back."
+      :bolted => "That slide bolted a piece down for good. Type \"restart\" to begin again."
+    }
+  }
+
+  "{view(game)}\nYou take back a slide."
 }
 
 fn hint(game: Game) -> Text {

@@ -71,3 +71,21 @@ test "the player is told as soon as a bolted piece makes the site hopeless" {
   expect say(edit game, ["cd", "cr"]).ends_with("You bolt down stair unit C.\n{hopeless}")
   expect say(edit game, ["hint"]) == hopeless
 }
+
+test "undo takes back slides as far as the last piece that was bolted down" {
+  var game = first_site()
+  expect say(edit game, ["undo"]) == "There's no slide to take back."
+  _ = say(edit game, solution[..6])
+  bolted = say(edit game, ["look"])
+  expect say(edit game, ["ar3", "al", "undo", "u"]) == "{bolted}\nYou take back a slide."
+  expect say(edit game, ["undo"]).starts_with("That slide bolted a piece down for good.")
+  expect say(edit game, ["look"]) == bolted
+}
+
+test "restart begins the same site again" {
+  var game = first_site()
+  start = say(edit game, ["look"])
+  _ = say(edit game, solution)
+  expect say(edit game, ["restart"]) == start
+  expect say(edit game, ["undo"]) == "There's no slide to take back."
+}
