@@ -1,12 +1,22 @@
 // Reads what the player types.
+import ./deal { Level, SiteNumber }
 import ./lot { Direction }
 import ./site { Distance, Slide }
 
-pub type Command = slide(Slide) | hint | undo | restart | look | help | quit
+pub type Command =
+  | slide(Slide)
+  | hint
+  | undo
+  | restart
+  | new(level: Level?, number: SiteNumber?)
+  | look
+  | help
+  | quit
 
 pub table Mistake | message: Str {
   unknown_command | "I don't know that command. Try \"a left 2\", or \"help\"."
   bad_distance    | "Say how many squares to slide, from 1 up, as in \"a left 2\"."
+  bad_site        | "Choose easy, medium or hard, and a number from 1 up, as in \"new hard 12\"."
 }
 
 pub fn parse(line: Str) -> Command {
@@ -16,10 +26,21 @@ pub fn parse(line: Str) -> Command {
     ["hint"] | ["h"] => :hint
     ["undo"] | ["u"] => :undo
     ["restart"] => :restart
+    ["new"] => :new(none, none)
+    ["new", word] if word.bytes[0].is_digit() => :new(none, parse_number(word))
+    ["new", level] => :new(parse_level(level), none)
+    ["new", level, number] => :new(parse_level(level), parse_number(number))
     ["help"] | ["?"] => :help
     ["quit"] | ["q"] => :quit
     else => :slide(parse_slide(text.trim()))
   }
+}
+
+fn parse_level(word: Str) -> Level { Level.from_name(word) else fail Mistake.bad_site }
+
+fn parse_number(word: Str) -> SiteNumber {
+  number = word.parse_digits(10) else fail Mistake.bad_site
+  SiteNumber.of(number) else fail Mistake.bad_site
 }
 
 // Reads "a left 2". The direction may be cut to its first letter, and spaces are optional.

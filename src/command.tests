@@ -21,3 +21,11 @@ test "anything else is refused" {
 test "no line makes it panic" (line: Text) {
   _ = parse(line) catch _ { return }
 }
+
+test "new takes a level, a number, both or neither" {
+  expect parse("new") == :new(none, none)
+  expect parse("new Hard") == :new(:hard, none)
+  expect parse("new 12") == :new(none, 12)
+  expect parse("new medium 12") == :new(:medium, 12)
+  expect parse(each("new tricky", "new 0", "new hard -1", "new 12 hard")) fails :bad_site
+}

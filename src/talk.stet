@@ -1,5 +1,6 @@
 // Carries out the player's commands, and words the replies.
 import ./command
+import ./deal { Deal, random_number }
 import ./drawing { draw, piece_letter }
 import ./game { Game }
 import ./site { Refusal, Site, Slide }
@@ -7,25 +8,26 @@ import ./site { Refusal, Site, Slide }
 const help = """
   Slide each piece onto its foundation, which has the same letter in lower case.
   A piece that stops there is bolted down (#), and never moves again.
-  The cottage /^\\ must have a path to the street (░), even in the middle of a slide.
+  The cottage /^\\ needs a path (░) to the street, even in the middle of a slide.
 
-    a left 2       slide piece A two squares: up, down, left or right ("al2" for short)
+    a left 2       slide A two squares: up, down, left or right ("al2" for short)
     hint           suggest the next slide of a shortest solution
     undo           take back a slide, unless it bolted a piece down
     restart        begin this site again
+    new hard 12    deal a site, by level (easy, medium, hard) and number if given
     look           draw the site again
     help           show this
     quit           leave
   """
 
-const hopeless =
-  "What's bolted down is in the way, so this site can't be finished. Type \"restart\"."
+const hopeless = "A bolted piece is in the way, so this site can't be finished. Type \"restart\"."
 
 pub fn welcome(game: Game) -> Text {
   """
     THE COTTAGE STAYS PUT
-    A tower is going up, and she isn't selling. Slide each piece onto its foundation,
-    and never cut her cottage off from the street. Type "a left 2" to slide, or "help".
+    A tower is going up, and she isn't selling. Slide each piece (A) onto its
+    foundation (a), where it's bolted down for good, and never cut her cottage off
+    from the street. Type a slide, such as "a left 2", or "hint", or "help".
     {view(game)}
     """
 }
@@ -39,6 +41,10 @@ pub fn respond(edit game: Game, line: Str) -> Text? {
     :undo => undo(edit game)
     :restart => {
       game.restart()
+      view(game)
+    }
+    :new(level, number) => {
+      game = Game.new(Deal.new(level else game.deal.level, number else random_number()))
       view(game)
     }
     :look => view(game)
@@ -102,7 +108,10 @@ fn verdict(game: Game) -> Text {
     "That's {extra} over par."
   }
 
-  "The tower goes up, and the cottage stays put! You took {game.slide_count()} slides.\n{score}"
+  """
+    The tower goes up, and the cottage stays put! You took {game.slide_count()} slides.
+    {score} Type "new" for another site.
+    """
 }
 
 fn view(game: Game) -> Text {

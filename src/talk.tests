@@ -40,12 +40,14 @@ test "a delivered piece is bolted down" {
 
 test "a finished site is scored against par" {
   var game = first_site()
-  expect say(edit game, solution)
-    .ends_with("You took 10 slides.\nThat's par, and it can't be done in fewer.")
+  expect say(edit game, solution).ends_with(
+    "You took 10 slides.\nThat's par, and it can't be done in fewer. Type \"new\" for another site."
+  )
 
   game = first_site()
   _ = say(edit game, ["bl", "br"])
-  expect say(edit game, solution).ends_with("You took 12 slides.\nThat's 2 over par.")
+  expect say(edit game, solution)
+    .ends_with("You took 12 slides.\nThat's 2 over par. Type \"new\" for another site.")
 }
 
 test "a hint names the next slide, and doesn't make it" {
@@ -88,4 +90,13 @@ test "restart begins the same site again" {
   _ = say(edit game, solution)
   expect say(edit game, ["restart"]) == start
   expect say(edit game, ["undo"]) == "There's no slide to take back."
+}
+
+test "new deals another site, at the same level unless it's told otherwise" {
+  var game = first_site()
+  expect say(edit game, ["ad", "new medium 3"]).contains("Site 3 (medium)   Slides: 0")
+  expect say(edit game, ["new 4"]).contains("Site 4 (medium)")
+
+  Random.below.answer_next(41)
+  expect say(edit game, ["new"]).contains("Site 42 (medium)")
 }
