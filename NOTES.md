@@ -15,3 +15,17 @@
 4. Every site that I'm dealt can be finished, and its par is the length of a sequence that does it.
 5. A slide that breaks none of these rules is never refused, and one that's refused changes nothing.
 6. Following the hints finishes the site, and I'm only told that it's hopeless when it is.
+
+## Other rules that a player would notice
+- `restart` is a new attempt at the same deal, so it's the only way to see a bolted piece loose again.
+- The street runs along the whole front of the lot. She walks up, down, left and right, never
+  diagonally, and may cross empty foundations. Pieces can't go out into the street, or turn.
+- A slide that's blocked partway is refused whole. It doesn't stop short.
+- Every piece starts loose, and no one path stays clear all through the dealt solution.
+- The player is told as soon as bolting a piece makes the site hopeless, and may still slide the rest.
+- A hint is free, and doesn't make the slide.
+- `new` keeps the current level unless it's given one, and picks a number up to 99,999 unless it's
+  given one.
+- Commands ignore case. An empty line draws the site again, and `h`, `u`, `?` and `q` stand for
+  `hint`, `undo`, `help` and `quit`.
+- The end of the input ends the game, as `quit` does, and nothing is saved.
