@@ -76,16 +76,15 @@ pub fn Lot.way_out(self, blocked: [Square]) -> List<Square>? {
   var reached: List<Square> = [@doorstep()], routes: List<List<Square>> = [[@doorstep()]]
   var next: Size = 0
   while next < reached.size {
-    invariant next <= reached.size and reached[0] == @doorstep()
     invariant are_routes(self, blocked, routes, reached)
+
+    // So if the loop ends, she's shut in among the squares that were reached.
     invariant every i in 0..next { is_explored(self, blocked, reached, reached[i]) }
 
     here = reached[next]
     if here.row == @depth - 1 { return routes[next] }
     neighbors = @open_neighbors(here, blocked)
-    spec earlier = reached
     for at, square in neighbors {
-      invariant every known in earlier { reached.has(known) }
       invariant every i in 0..at { reached.has(neighbors[i]) }
 
       if reached.has(square) { continue }
@@ -93,7 +92,6 @@ pub fn Lot.way_out(self, blocked: [Square]) -> List<Square>? {
       routes.push(routes[next] + [square])
     }
 
-    prove is_explored(self, blocked, reached, here)
     next += 1
   }
 
