@@ -1,43 +1,6 @@
 #!/usr/bin/env python3
 """Plays the built program through pipes, and judges it only by what it draws."""
-import os
-import re
-import signal
-import subprocess
-
-signal.alarm(120)  # A reply that's never flushed would otherwise hang the test.
-game = subprocess.Popen([os.environ["PROGRAM"]], stdin=subprocess.PIPE, stdout=subprocess.PIPE)
-
-
-def read_until(start):
-    lines = []
-    while not lines or not lines[-1].startswith(start):
-        line = game.stdout.readline().decode()
-        assert line.endswith("\n") and len(line) <= 81, line
-        lines.append(line)
-    return lines
-
-
-def ask(command, start):
-    game.stdin.write(command + b"\n")
-    game.stdin.flush()
-    return read_until(start)
-
-
-def panels(lines):
-    """Returns the site and the plan, each with the three characters at every (column, row)."""
-    top = next(i for i, line in enumerate(lines) if line.startswith("The site"))
-    street = next(i for i, line in enumerate(lines) if line.startswith("= street"))
-    rows = lines[top + 2 : street : 2]
-    width = (len(rows[0]) - 8) // 8
-    return [
-        {(x, y): row[left + 4 * x + 1 :][:3] for y, row in enumerate(rows) for x in range(width)}
-        for left in (0, 4 * width + 6)
-    ]
-
-
-def squares(panel, mark):
-    return {square for square, tile in panel.items() if tile[1] == mark}
+from terminal import ask, deal, leave, panels, squares
 
 
 def can_walk_out(site, blocked):
@@ -72,9 +35,7 @@ def check_slide(before, after, letter, direction, distance):
 
 
 def play(level, number):
-    lines = ask(f"new {level} {number}".encode(), "Site ")
-    par = int(re.search(r"Par: (\d+)", lines[-1])[1])
-    site, plan = panels(lines)
+    site, plan, par = deal(level, number)
     for _ in range(par):
         slide = ask(b"hint", "Try ")[-1].split('"')[1]
         letter, direction, distance = slide.split()
@@ -86,11 +47,9 @@ def play(level, number):
     ask(b"hint", "Every piece is bolted down.")
 
 
-read_until("Site ")
 ask(b"\xff\x00\x1b[2J", "I don't know")
 ask(b"a" * 10_000_000, "I don't know")
 for level in ["easy", "medium", "hard"]:
     for number in [*range(1, 31), 2**63 - 1]:
         play(level, number)
-game.stdin.close()
-assert game.wait() == 0
+leave()

@@ -1,0 +1,53 @@
+"""Runs the built program through pipes for a script, and reads its drawings."""
+import os
+import re
+import signal
+import subprocess
+
+signal.alarm(120)  # A reply that's never flushed would otherwise hang the test.
+game = subprocess.Popen([os.environ["PROGRAM"]], stdin=subprocess.PIPE, stdout=subprocess.PIPE)
+
+
+def read_until(start):
+    lines = []
+    while not lines or not lines[-1].startswith(start):
+        line = game.stdout.readline().decode()
+        assert line.endswith("\n") and len(line) <= 81, line
+        lines.append(line)
+    return lines
+
+
+def ask(command, start):
+    game.stdin.write(command + b"\n")
+    game.stdin.flush()
+    return read_until(start)
+
+
+def panels(lines):
+    """Returns the site and the plan, each with the three characters at every (column, row)."""
+    top = next(i for i, line in enumerate(lines) if line.startswith("The site"))
+    street = next(i for i, line in enumerate(lines) if line.startswith("= street"))
+    rows = lines[top + 2 : street : 2]
+    width = (len(rows[0]) - 8) // 8
+    return [
+        {(x, y): row[left + 4 * x + 1 :][:3] for y, row in enumerate(rows) for x in range(width)}
+        for left in (0, 4 * width + 6)
+    ]
+
+
+def squares(panel, mark):
+    return {square for square, tile in panel.items() if tile[1] == mark}
+
+
+def deal(level, number):
+    """Returns the site, its plan and its par."""
+    lines = ask(f"new {level} {number}".encode(), "Site ")
+    return *panels(lines), int(re.search(r"Par: (\d+)", lines[-1])[1])
+
+
+def leave():
+    game.stdin.close()
+    assert game.wait() == 0
+
+
+read_until("Site ")
