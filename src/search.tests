@@ -1,10 +1,11 @@
 import ./deal { Deal }
 import ./sketch { sketch }
 
-fn solution(site: Site) -> List<Slide>? {
-  survey = Survey.of(site, 100_000) else panic("the site is too large for a test")
-  survey.solve(site)
+fn survey_of(site: Site) -> Survey {
+  Survey.of(site, 100_000) else panic("the site is too large for a test")
 }
+
+fn solution(site: Site) -> List<Slide>? { survey_of(site).solve(site) }
 
 // The plain version searches forward, and only knows the rules through Site.slide. It returns every
 // site that a player can reach, with the sites that are one slide on from it.
@@ -18,7 +19,7 @@ fn plain_moves(start: Site) -> List<(Site, List<Size>)> {
       for direction in Direction.all {
         for distance in 1..=7 {
           var next = copy site
-          next.slide(Slide { piece, direction, distance }) catch _ { continue }
+          next.slide(Slide { piece, direction, distance }) catch _ { break }
           number = numbers.get_or_insert(next.pieces, sites.size)
           if number == sites.size { sites.push(next) }
           targets.push(number)
@@ -32,17 +33,26 @@ fn plain_moves(start: Site) -> List<(Site, List<Size>)> {
   moves
 }
 
-fn expect_agreement(start: Site) {
-  moves = plain_moves(start)
+// Returns the fewest slides that finish each of those sites, or none for one that's hopeless.
+fn plain_fewest(moves: [(Site, List<Size>)]) -> List<Int?> {
   var fewest: List<Int?> = moves.map(((site, _)) => if site.is_finished() { 0 } else { none })
-  for count in 0..moves.size {
+  var count = 0
+  while fewest.has(count) {
     for i, (_, targets) in moves {
       if fewest[i] is none and targets.any(j => fewest[j] == count) { fewest[i] = count + 1 }
     }
+
+    count += 1
   }
 
+  fewest
+}
+
+// Expects the same answer from every position. Returns those answers, with the start's first.
+fn compare_with_plain(survey: Survey, start: Site) -> List<Int?> {
+  moves = plain_moves(start)
+  fewest = plain_fewest(moves)
   expect fewest[0] is not none
-  survey = Survey.of(start, 100_000) else panic("the site is too large for a test")
   for i, (site, _) in moves {
     slides = survey.solve(site)
     expect slides.map(found => Int(found.size)) == fewest[i]
@@ -50,7 +60,11 @@ fn expect_agreement(start: Site) {
     for slide in slides else [] { played.slide(slide) }
     expect played.is_finished() == (slides is not none)
   }
+
+  fewest
 }
+
+fn expect_agreement(start: Site) { _ = compare_with_plain(survey_of(start), start) }
 
 test "from every position that a player can reach, it agrees with a plain search" {
   expect_agreement(sketch([
@@ -69,8 +83,24 @@ test "from every position that a player can reach, it agrees with a plain search
   ]))
 }
 
-test "it agrees with the plain search on sites that are dealt" {
-  expect_agreement(Deal.new(:easy, each(1..=8)).start)
+test "it agrees with the plain search on easy sites" {
+  deal = Deal.new(:easy, each(1..=8))
+  expect compare_with_plain(deal.survey, deal.start)[0] == deal.par()
+}
+
+test "it agrees with the plain search on medium sites, which can become hopeless" {
+  set_time_limit(120s)
+  deal = Deal.new(:medium, each(1..=8))
+  fewest = compare_with_plain(deal.survey, deal.start)
+  expect fewest[0] == deal.par() and fewest.has(none)
+}
+
+// These have the fewest positions of the first dozen, from 883 to 4,201. Site 12's par is 60.
+test "it agrees with the plain search on hard sites, which can become hopeless" {
+  set_time_limit(120s)
+  deal = Deal.new(:hard, each(2, 5, 6, 9, 12))
+  fewest = compare_with_plain(deal.survey, deal.start)
+  expect fewest[0] == deal.par() and fewest.has(none)
 }
 
 test "pieces don't wrap around the edges of the largest lot" {
