@@ -1,19 +1,29 @@
 // One player's attempt at one deal.
 import ./deal { Deal, finishes }
 import ./lot { opposite }
-import ./site { Site, Slide, keeps_bolted_pieces }
+import ./site { Site, Slide, is_legal, is_outcome, keeps_bolted_pieces }
 
 pub type Game { pub readonly deal: Deal, pub readonly site: Site, history: List<Slide> }
   claim every method except [restart] { keeps_bolted_pieces((old self).site.pieces, @site.pieces) }
+  claim every method { identical(@deal, (old self).deal) }
 
 pub type CannotUndo = no_slides | bolted
 
-pub fn Game.new(take deal: Deal) -> Game { Game { site: deal.start, deal, history: [] } }
+pub fn Game.new(take deal: Deal) -> Game {
+  claim identical(result.deal, old deal) and result.site == result.deal.start
+  claim result.slide_count() == 0
+
+  Game { site: deal.start, deal, history: [] }
+}
 
 pub fn Game.slide_count(self) -> Size { @history.size }
 
 // A slide counts once, however far it goes, and one that's refused doesn't count.
 pub fn Game.slide(edit self, slide: Slide) {
+  claim succeeds == is_legal(old @site.lot, old @site.pieces, slide)
+  claim if succeeds { is_outcome(old @site.pieces, slide, @site.pieces) }
+  claim if fails { identical(self, old self) }
+  claim @site.lot == old @site.lot
   claim @slide_count() == (old self).slide_count() + if succeeds { 1 } else { 0 }
 
   @site.slide(slide)

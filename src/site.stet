@@ -218,14 +218,14 @@ spec fn can_step(lot: Lot, pieces: [Piece], slide: Slide, step: Int) -> Bool {
   }
 }
 
-spec fn is_legal(lot: Lot, pieces: [Piece], slide: Slide) -> Bool {
+pub spec fn is_legal(lot: Lot, pieces: [Piece], slide: Slide) -> Bool {
   slide.piece < pieces.size
     and pieces[slide.piece].squares != pieces[slide.piece].foundation
     and every step in 0..slide.distance { can_step(lot, pieces, slide, step) }
 }
 
 // The piece has gone the whole distance, and nothing else has changed.
-spec fn is_outcome(before: [Piece], slide: Slide, after: [Piece]) -> Bool {
+pub spec fn is_outcome(before: [Piece], slide: Slide, after: [Piece]) -> Bool {
   after.size == before.size and every i, piece in before {
     steps = if i == slide.piece { slide.distance } else { 0 }
     is_shifted(piece.squares, slide.direction, steps, after[i].squares)
