@@ -1,9 +1,10 @@
 // One player's attempt at one deal.
 import ./deal { Deal, finishes }
-import ./lot { opposite }
-import ./site { Site, Slide, is_legal, is_outcome, keeps_bolted_pieces }
+import ./site { Site, Slide, is_legal, is_outcome, is_slide, keeps_bolted_pieces, leads_to }
 
 pub type Game { pub readonly deal: Deal, pub readonly site: Site, history: List<Slide> }
+  // The site is always what the slides that count have made of the one that was dealt.
+  claim leads_to(@deal.start, @history, @site)
   claim every method except [restart] { keeps_bolted_pieces((old self).site.pieces, @site.pieces) }
   claim every method { identical(@deal, (old self).deal) }
 
@@ -24,6 +25,7 @@ pub fn Game.slide(edit self, slide: Slide) {
   claim if succeeds { is_outcome(old @site.pieces, slide, @site.pieces) }
   claim if fails { identical(self, old self) }
   claim @site.lot == old @site.lot
+  claim if succeeds { @history == old @history + [slide] }
   claim @slide_count() == (old self).slide_count() + if succeeds { 1 } else { 0 }
 
   @site.slide(slide)
@@ -32,10 +34,31 @@ pub fn Game.slide(edit self, slide: Slide) {
 
 // Slides the last piece back. That goes through the rules too, so it can't lift a bolted piece.
 pub fn Game.undo(edit self) {
+  claim never panics
+  claim if (old @history).last() is some(last) {
+    if (old @site).pieces[last.piece].is_bolted() {
+      fails :bolted
+    } else {
+      // The piece is back where that slide took it from, and nothing else has moved.
+      succeeds and is_slide(@site, last, old @site) and @history + [last] == old @history
+    }
+  } else {
+    fails :no_slides
+  }
+
+  // No other site fits that, so it's the very one that the player had.
+  claim if succeeds and (old @history).last() is some(last) {
+    every before: Site {
+      if is_slide(before, last, old @site) { @site == before }
+    }
+  }
+
+  claim if fails { identical(self, old self) }
   claim @slide_count() == (old self).slide_count() - if succeeds { 1 } else { 0 }
 
   last = @history.last() else fail CannotUndo.no_slides
-  @site.slide(Slide { ..last, direction: opposite(last.direction) }) catch refusal {
+  proof site.can_be_undone(@site, last)
+  @site.slide(last.reversed()) catch refusal {
     if refusal is :bolted { fail CannotUndo.bolted }
     panic("a loose piece can always go back the way that it came")
   }

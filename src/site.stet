@@ -1,5 +1,7 @@
 // The pieces on a lot, and the rules for sliding them. Nothing outside this module can move one.
-import ./lot { Direction, Lot, Square, avoids, is_ground, leads_out }
+part proofs/site
+
+import ./lot { Direction, Lot, Square, avoids, is_ground, leads_out, opposite }
 
 pub table Kind | noun: Str {
   beam         | "beam"
@@ -30,6 +32,8 @@ pub type Site { pub readonly lot: Lot, pub readonly pieces: List<Piece> }
   claim are_apart(@pieces)
   claim has_way_out(@lot, @pieces)
   claim every method { keeps_bolted_pieces((old self).pieces, @pieces) }
+
+pub fn Slide.reversed(self) -> Slide { Slide { ..self, direction: opposite(@direction) } }
 
 pub fn Piece.is_bolted(self) -> Bool { @squares == @foundation }
 
@@ -231,5 +235,20 @@ pub spec fn is_outcome(before: [Piece], slide: Slide, after: [Piece]) -> Bool {
     is_shifted(piece.squares, slide.direction, steps, after[i].squares)
       and after[i].foundation == piece.foundation
       and after[i].kind == piece.kind
+  }
+}
+
+// The rules allow this slide, and it turns the one site into the other.
+pub spec fn is_slide(before: Site, slide: Slide, after: Site) -> Bool {
+  after.lot == before.lot
+    and is_legal(before.lot, before.pieces, slide)
+    and is_outcome(before.pieces, slide, after.pieces)
+}
+
+// The same, for each of these slides in turn.
+pub spec fn leads_to(start: Site, slides: [Slide], end: Site) -> Bool {
+  last = slides.last() else return end == start
+  any before: Site {
+    leads_to(start, slides[..slides.size - 1], before) and is_slide(before, last, end)
   }
 }

@@ -1,0 +1,87 @@
+// Facts about slides that other modules' proofs use.
+part of site
+
+// A slide has one outcome, and there's only one site that it can have come from.
+pub proof fn is_one_to_one(before: Site, slide: Slide, after: Site, other: Site) {
+  require is_slide(before, slide, after)
+  claim if is_slide(before, slide, other) { other == after }
+  claim if other.lot == after.lot and is_outcome(other.pieces, slide, after.pieces) {
+    other == before
+  }
+}
+
+// Whatever site this slide came from, the reverse slide leads back to it and to no other.
+pub proof fn can_be_undone(now: Site, slide: Slide) {
+  spec back = slide.reversed()
+  claim every before: Site {
+    if is_slide(before, slide, now) and not now.pieces[slide.piece].is_bolted() {
+      is_slide(now, back, before) and every other: Site {
+        if is_slide(now, back, other) { other == before }
+      }
+    }
+  } by {
+    can_go_back(before, slide, now)
+    prove every other: Site {
+      if is_slide(now, back, other) { other == before }
+    } by {
+      is_one_to_one(now, back, before, other)
+    }
+  }
+}
+
+// A piece can go back the way that it came, and only its bolts would stop it.
+pub proof fn can_go_back(before: Site, slide: Slide, after: Site) {
+  require is_slide(before, slide, after)
+  claim is_outcome(after.pieces, slide.reversed(), before.pieces)
+  claim every step in 0..slide.distance {
+    can_step(after.lot, after.pieces, slide.reversed(), step)
+  } by {
+    can_step_back(before, slide, after, step)
+  }
+}
+
+proof fn can_step_back(before: Site, slide: Slide, after: Site, step: Int) {
+  require is_slide(before, slide, after), 0 <= step < slide.distance
+  claim can_step(after.lot, after.pieces, slide.reversed(), step)
+
+  back = slide.reversed()
+  forward_step = slide.distance - step - 1
+  retraces(before.pieces, slide, after.pieces, step)
+  retraces(before.pieces, slide, after.pieces, step + 1)
+  prove every square: Square {
+    is_free_of_others(after.pieces, slide.piece, square)
+      == is_free_of_others(before.pieces, slide.piece, square)
+  }
+
+  prove has_room(before.lot, before.pieces, slide, forward_step) by {
+    if forward_step > 0 {
+      prove can_step(before.lot, before.pieces, slide, forward_step - 1)
+    }
+  }
+
+  prove has_room(after.lot, after.pieces, back, step + 1)
+  prove can_step(before.lot, before.pieces, slide, forward_step)
+  prove every path: List<Square> {
+    if stays_clear(before.pieces, slide, forward_step, path) {
+      stays_clear(after.pieces, back, step, path)
+    }
+  }
+}
+
+proof fn retraces(before: [Piece], slide: Slide, after: [Piece], steps: Int) {
+  require slide.piece < before.size, is_outcome(before, slide, after)
+  claim every square: Square {
+    covers(after, slide.reversed(), steps, square)
+      == covers(before, slide, slide.distance - steps, square)
+  }
+
+  from = before[slide.piece].squares
+  to = after[slide.piece].squares
+  prove is_shifted(from, slide.direction, slide.distance, to)
+  prove every square: Square {
+    every i in 0..from.size {
+      is_steps_away(to[i], opposite(slide.direction), steps, square)
+        == is_steps_away(from[i], slide.direction, slide.distance - steps, square)
+    }
+  }
+}
