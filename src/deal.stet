@@ -2,7 +2,7 @@
 import random { Rng }
 import ./lot { Depth, Lot, Square, Width }
 import ./search { Survey }
-import ./site { Kind, Piece, Site, Slide }
+import ./site { Kind, Piece, Site, Slide, has_one_end, is_solution, leads_to, stops_at }
 
 pub table Level | width: Width | depth: Depth | piece_count: Size | min_par: Size | max_par: Size {
   easy          | 5            | 5            | 4                 | 7             | 11
@@ -41,7 +41,7 @@ pub type Deal {
   pub readonly solution: List<Slide>,
   pub readonly survey: Survey,
 }
-  claim finishes(@start, @solution)
+  claim is_solution(@start, @solution)
 
 // Any number can be dealt, but these are short enough to remember.
 pub fn random_number() -> SiteNumber { 1 + Random.below(99_999) }
@@ -63,11 +63,27 @@ pub fn Deal.new(level: Level, number: SiteNumber) -> Deal {
 
 pub fn Deal.par(self) -> Size { @solution.size }
 
-// The rules allow each slide in turn, and after the last one every piece is bolted down.
+// Checks a solution by playing it through the rules.
 pub fn finishes(start: Site, slides: [Slide]) -> Bool {
+  claim result == is_solution(start, slides)
+
   var site = copy start
-  for slide in slides {
-    site.slide(slide) catch _ { return false }
+  for at, slide in slides {
+    invariant leads_to(start, slides[..at], site)
+
+    site.slide(slide) catch _ {
+      prove every end: Site { not leads_to(start, slides, end) } by {
+        stops_at(start, slides, at, site, end)
+      }
+
+      return false
+    }
+  }
+
+  prove every end: Site {
+    if leads_to(start, slides, end) { end == site }
+  } by {
+    has_one_end(start, slides, site, end)
   }
 
   site.is_finished()

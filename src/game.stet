@@ -1,6 +1,8 @@
 // One player's attempt at one deal.
 import ./deal { Deal, finishes }
-import ./site { Site, Slide, is_legal, is_outcome, is_slide, keeps_bolted_pieces, leads_to }
+import ./site {
+  Site, Slide, is_legal, is_outcome, is_slide, is_solution, keeps_bolted_pieces, leads_to,
+}
 
 pub type Game { pub readonly deal: Deal, pub readonly site: Site, history: List<Slide> }
   // The site is always what the slides that count have made of the one that was dealt.
@@ -76,7 +78,7 @@ pub fn Game.restart(edit self) {
 
 // Returns a shortest sequence that finishes the site from here, or none if it's hopeless.
 pub fn Game.solve(self) -> List<Slide>? {
-  claim if result is some(slides) { finishes(@site, slides) }
+  claim if result is some(slides) { is_solution(@site, slides) }
 
   slides = try @deal.survey.solve(@site)
   if not finishes(@site, slides) { panic("the search and the rules disagree") }

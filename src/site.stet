@@ -252,3 +252,10 @@ pub spec fn leads_to(start: Site, slides: [Slide], end: Site) -> Bool {
     leads_to(start, slides[..slides.size - 1], before) and is_slide(before, last, end)
   }
 }
+
+// The rules allow each slide in turn, and after the last one every piece is on its foundation.
+pub spec fn is_solution(start: Site, slides: [Slide]) -> Bool {
+  any end: Site {
+    leads_to(start, slides, end) and every piece in end.pieces { piece.squares == piece.foundation }
+  }
+}

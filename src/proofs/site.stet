@@ -10,6 +10,47 @@ pub proof fn is_one_to_one(before: Site, slide: Slide, after: Site, other: Site)
   }
 }
 
+// A sequence of slides has one outcome too.
+pub proof fn has_one_end(start: Site, slides: [Slide], end: Site, other: Site) {
+  require leads_to(start, slides, end), leads_to(start, slides, other)
+  claim other == end
+  decreases slides.size
+
+  if slides.last() is some(last) {
+    earlier = slides[..slides.size - 1]
+    prove every before: Site {
+      if leads_to(start, earlier, before) and is_slide(before, last, end) { other == end }
+    } by {
+      prove every rival: Site {
+        if leads_to(start, earlier, rival) and is_slide(rival, last, other) { other == end }
+      } by {
+        has_one_end(start, earlier, before, rival)
+        is_one_to_one(before, last, end, other)
+      }
+    }
+  }
+}
+
+// A sequence leads nowhere if one of its slides is refused.
+pub proof fn stops_at(start: Site, slides: [Slide], at: Int, reached: Site, end: Site) {
+  require 0 <= at < slides.size, leads_to(start, slides[..at], reached)
+  claim if leads_to(start, slides, end) { is_legal(reached.lot, reached.pieces, slides[at]) }
+  decreases slides.size
+
+  earlier = slides[..slides.size - 1]
+  prove every before: Site {
+    if leads_to(start, earlier, before) and is_slide(before, slides[slides.size - 1], end) {
+      is_legal(reached.lot, reached.pieces, slides[at])
+    }
+  } by {
+    if at == earlier.size {
+      has_one_end(start, earlier, reached, before)
+    } else {
+      stops_at(start, earlier, at, reached, before)
+    }
+  }
+}
+
 // Whatever site this slide came from, the reverse slide leads back to it and to no other.
 pub proof fn can_be_undone(now: Site, slide: Slide) {
   spec back = slide.reversed()
