@@ -2,7 +2,9 @@
 import random { Rng }
 import ./lot { Depth, Lot, Square, Width }
 import ./search { Survey }
-import ./site { Kind, Piece, Site, Slide, has_one_end, is_solution, leads_to, stops_at }
+import ./site {
+  Kind, Piece, Site, Slide, has_one_end, has_same_plan, is_solution, leads_to, stops_at,
+}
 
 pub table Level | width: Width | depth: Depth | piece_count: Size | min_par: Size | max_par: Size {
   easy          | 5            | 5            | 4                 | 7             | 11
@@ -42,12 +44,16 @@ pub type Deal {
   pub readonly survey: Survey,
 }
   claim is_solution(@start, @solution)
+  claim has_same_plan(@start, @survey.surveyed)
+  claim @level.min_par <= @solution.size <= @level.max_par
 
 // Any number can be dealt, but these are short enough to remember.
 pub fn random_number() -> SiteNumber { 1 + Random.below(99_999) }
 
 // Tries one plan after another until one makes a good puzzle.
 pub fn Deal.new(level: Level, number: SiteNumber) -> Deal {
+  claim result.level == level and result.number == number
+
   var rng = random.stream(number, Int(level))
   loop {
     plan = random_plan(level, edit rng) else continue

@@ -1,12 +1,15 @@
 // One player's attempt at one deal.
 import ./deal { Deal, finishes }
 import ./site {
-  Site, Slide, is_legal, is_outcome, is_slide, is_solution, keeps_bolted_pieces, leads_to,
+  Site, Slide, has_same_plan, is_legal, is_outcome, is_slide, is_solution, keeps_bolted_pieces,
+  leads_to,
 }
 
 pub type Game { pub readonly deal: Deal, pub readonly site: Site, history: List<Slide> }
   // The site is always what the slides that count have made of the one that was dealt.
   claim leads_to(@deal.start, @history, @site)
+  // So the deal's survey, which hints and "hopeless" come from, still applies to it.
+  claim has_same_plan(@site, @deal.survey.surveyed)
   claim every method except [restart] { keeps_bolted_pieces((old self).site.pieces, @site.pieces) }
   claim every method { identical(@deal, (old self).deal) }
 

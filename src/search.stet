@@ -4,7 +4,7 @@
 // Dealing tries millions of slides, so this module has its own copy of the rules, on sets of bits.
 // It only proposes slides. Each is made by Site.slide, which has the last word.
 import ./lot { Direction, Lot, Square }
-import ./site { Piece, Site, Slide }
+import ./site { Piece, Site, Slide, has_same_plan }
 
 // A set of squares, with 8 bits to a row. The first row, the last row and the last column are never
 // on the lot, so a piece that steps off the lot doesn't wrap around or lose a square.
@@ -26,12 +26,17 @@ type Board {
 }
 
 // `slides_left` has every position from which the site can be finished, nearest first.
-pub type Survey { board: Board, slides_left: Map<Position, Size> }
+pub type Survey {
+  pub readonly surveyed: ProofOnly<Site>,
+  board: Board,
+  slides_left: Map<Position, Size>,
+}
 
 // Surveys the site's plan, wherever its pieces stand now. Returns none if the plan can be finished
 // from more than `max_positions` positions.
 pub fn Survey.of(site: Site, max_positions: Size) -> Survey? {
   require site.pieces.size <= max_pieces
+  claim if result is some(survey) { survey.surveyed == site }
 
   board = Board.of(site)
   var slides_left: Map<Position, Size> = Map.of_pairs([(board.finished, 0)])
@@ -54,12 +59,13 @@ pub fn Survey.of(site: Site, max_positions: Size) -> Survey? {
     frontier = further
   }
 
-  Survey { board, slides_left }
+  Survey { surveyed: proof_only(site), board, slides_left }
 }
 
-// Returns a shortest sequence that bolts down every piece, or none if there isn't one. The site has
-// to have the plan that was surveyed.
+// Returns a shortest sequence that bolts down every piece, or none if there isn't one.
 pub fn Survey.solve(self, site: Site) -> List<Slide>? {
+  proved require has_same_plan(site, @surveyed)
+
   var position = position_of(site.pieces.map(piece => set_of(piece.squares)))
   count = try @slides_left.get(position)
   var slides = List<Slide>()
@@ -81,6 +87,9 @@ pub fn Survey.solve(self, site: Site) -> List<Slide>? {
 // Returns the site with its pieces as many slides from the plan as they can be, and none of them
 // bolted down. Returns none if some piece is always bolted.
 pub fn Survey.hardest_start(self, site: Site) -> Site? {
+  proved require has_same_plan(site, @surveyed)
+  claim if result is some(start) { has_same_plan(start, site) }
+
   position = try @slides_left.keys().last_where(each => @board.is_all_loose(each))
   var pieces = copy site.pieces
   for index, edit piece in pieces {

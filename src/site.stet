@@ -173,6 +173,13 @@ spec fn has_way_out(lot: Lot, pieces: [Piece]) -> Bool {
   }
 }
 
+// The two sites may differ in where their pieces stand, but not in where those belong.
+pub spec fn has_same_plan(a: Site, b: Site) -> Bool {
+  a.lot == b.lot
+    and a.pieces.size == b.pieces.size
+    and every i in 0..a.pieces.size { a.pieces[i].foundation == b.pieces[i].foundation }
+}
+
 pub spec fn keeps_bolted_pieces(before: [Piece], after: [Piece]) -> Bool {
   after.size == before.size
     and every i, piece in before { piece.squares != piece.foundation or after[i] == piece }
