@@ -26,9 +26,7 @@ pub type Refusal =
   | cuts_off_cottage
 
 pub type Site { pub readonly lot: Lot, pub readonly pieces: List<Piece> }
-  claim every piece in @pieces {
-    is_shaped_like_foundation(piece) and is_on_ground(@lot, piece)
-  }
+  claim every piece in @pieces { has_its_shape(piece) and is_on_ground(@lot, piece) }
   claim are_apart(@pieces)
   claim has_way_out(@lot, @pieces)
   claim every method { keeps_bolted_pieces((old self).pieces, @pieces) }
@@ -40,6 +38,10 @@ pub fn Piece.is_bolted(self) -> Bool { @squares == @foundation }
 // Returns none if the pieces break a rule where they stand.
 pub fn Site.new(lot: Lot, pieces: [Piece]) -> Site? {
   claim if result is some(site) { site.lot == lot and site.pieces == pieces }
+  claim (result is not none)
+    == ((every piece in pieces { has_its_shape(piece) and is_on_ground(lot, piece) })
+      and are_apart(pieces)
+      and has_way_out(lot, pieces))
 
   if not pieces.all(piece => is_shaped_like_foundation(piece)) { return none }
   for index, piece in pieces {
@@ -58,6 +60,7 @@ pub fn Site.is_finished(self) -> Bool {
 
 // Returns the walk that she would take to the street now.
 pub fn Site.footpath(self) -> List<Square> {
+  claim never panics
   claim leads_out(@lot, result) and every square in result { is_free(@pieces, square) }
 
   @lot.way_out(squares_of(@pieces, except: none)) else panic("a site always has a way out")
@@ -65,6 +68,7 @@ pub fn Site.footpath(self) -> List<Square> {
 
 // Makes the whole slide, or fails with the first Refusal that the piece would meet.
 pub fn Site.slide(edit self, slide: Slide) {
+  claim never panics
   claim succeeds == is_legal(old @lot, old @pieces, slide)
   claim if succeeds { is_outcome(old @pieces, slide, @pieces) } else { @pieces == old @pieces }
   claim @lot == old @lot
@@ -135,8 +139,9 @@ fn squares_of(pieces: [Piece], except: Size?) -> List<Square> {
   squares
 }
 
-// Every square of the piece is the same way off from its place on the foundation.
 fn is_shaped_like_foundation(piece: Piece) -> Bool {
+  claim result == has_its_shape(piece)
+
   piece.squares.size == piece.foundation.size
     and every i in 0..piece.squares.size { offset(piece, i) == offset(piece, 0) }
 }
@@ -148,6 +153,16 @@ fn offset(piece: Piece, i: Size) -> (i128, i128) {
 }
 
 // The rest of this file gives the rules as the claims above use them.
+
+// Each square lies as far from the piece's first as its place on the foundation does.
+pub spec fn has_its_shape(piece: Piece) -> Bool {
+  squares = piece.squares
+  homes = piece.foundation
+  squares.size == homes.size and every i in 0..squares.size {
+    squares[i].column - squares[0].column == homes[i].column - homes[0].column
+      and squares[i].row - squares[0].row == homes[i].row - homes[0].row
+  }
+}
 
 spec fn is_on_ground(lot: Lot, piece: Piece) -> Bool {
   every square in piece.squares { is_ground(lot, square) }
