@@ -3,6 +3,8 @@
 //
 // Dealing tries millions of slides, so this module has its own copy of the rules, on sets of bits.
 // It only proposes slides. Each is made by Site.slide, which has the last word.
+part proofs/survey
+
 import ./lot { Direction, Lot, Square }
 import ./site { Piece, Site, Slide, has_same_plan }
 
@@ -25,12 +27,17 @@ type Board {
   finished: Position,
 }
 
+// A slide, and the position that it leads to.
+type Move = (Slide, Position)
+
 // `slides_left` has every position from which the site can be finished, nearest first.
 pub type Survey {
   pub readonly surveyed: ProofOnly<Site>,
   board: Board,
   slides_left: Map<Position, Size>,
 }
+  claim @slides_left.get(@board.finished) == 0
+  claim every position, left in @slides_left { is_explored(@board, @slides_left, position, left) }
 
 // Surveys the site's plan, wherever its pieces stand now. Returns none if the plan can be finished
 // from more than `max_positions` positions.
@@ -42,17 +49,24 @@ pub fn Survey.of(site: Site, max_positions: Size) -> Survey? {
   var slides_left: Map<Position, Size> = Map.of_pairs([(board.finished, 0)])
   var frontier: List<Position> = [board.finished], count: Size = 0
   while not frontier.is_empty() {
+    invariant slides_left.get(board.finished) == 0
+    invariant every known, left in slides_left {
+      left <= count
+        and (is_explored(board, slides_left, known, left) or left == count and frontier.has(known))
+    }
+
     count += 1
     var further = List<Position>()
-    for position in frontier {
-      board.each_slide(position, (slide, earlier) => {
-        // Any slide can be played backward, but a piece can't have come from its own foundation.
-        if not board.is_bolted(earlier, slide.piece) and not slides_left.has(earlier) {
-          slides_left[earlier] = count
-          further.push(earlier)
-        }
-      })
+    for at, position in frontier {
+      invariant slides_left.get(board.finished) == 0
+      invariant every known, left in slides_left {
+        left <= count
+          and (is_explored(board, slides_left, known, left)
+            or left == count - 1 and frontier[at..].has(known)
+            or left == count and further.has(known))
+      }
 
+      board.explore(position, count, edit slides_left, edit further)
       if slides_left.size > max_positions { return none }
     }
 
@@ -70,13 +84,11 @@ pub fn Survey.solve(self, site: Site) -> List<Slide>? {
   count = try @slides_left.get(position)
   var slides = List<Slide>()
   for left in reverse 0..count {
-    var best: (Slide, Position)? = none
-    @board.each_slide(position, (slide, next) => {
-      is_loose = not @board.is_bolted(position, slide.piece)
-      if best is none and is_loose and @slides_left.get(next) == left { best = (slide, next) }
-    })
+    moves = @board.moves(position)
+    (slide, next) = moves.first_where(((slide, next)) => {
+      not @board.is_bolted(position, slide.piece) and @slides_left.get(next) == left
+    }) else panic("the survey reached this position from a nearer one")
 
-    (slide, next) = best else panic("the survey reached this position from a nearer one")
     slides.push(slide)
     position = next
   }
@@ -116,33 +128,119 @@ fn Board.of(site: Site) -> Board {
   }
 }
 
-// Visits each slide that there's room for and that leaves her a way out, with the position that it
-// leads to. That includes the slides of bolted pieces, which the backward search has to lift.
-fn Board.each_slide(self, position: Position, visit: fn(Slide, Position)) {
-  var occupied: Squares = 0
-  for piece in 0..@shapes.size { occupied |= @squares(position, piece) }
-  for piece in 0..@shapes.size {
-    start = @squares(position, piece)
-    room = (@ground & ~occupied) | start
-    for direction in Direction.all {
-      var from = start, distance = 1
-      loop {
-        to = shifted(from, direction)
-        if to & ~room != 0 or not @has_way_out(room & ~(from | to)) { break }
-        visit(Slide { piece, direction, distance }, with_piece(position, piece, to))
-        from = to
-        distance += 1
-      }
+// Adds the positions that are one slide before this one, and haven't been found yet.
+fn Board.explore(
+  self,
+  position: Position,
+  count: Size,
+  edit slides_left: Map<Position, Size>,
+  edit found: List<Position>,
+) {
+  proved require every _, left in slides_left { left <= count }
+  claim is_explored(self, slides_left, position, count - 1)
+  claim only_adds(old slides_left, old found, count, slides_left, found)
+
+  moves = @moves(position)
+  for at, (slide, earlier) in moves {
+    invariant only_adds(old slides_left, old found, count, slides_left, found)
+    invariant every move in moves[..at] {
+      is_home(self, move.1, move.0.piece) or slides_left.has(move.1)
+    }
+
+    // Any slide can be played backward, but a piece can't have come from its own foundation.
+    if not @is_bolted(earlier, slide.piece) and not slides_left.has(earlier) {
+      slides_left[earlier] = count
+      found.push(earlier)
     }
   }
 }
 
+// Returns each slide that there's room for and that leaves her a way out. That includes the slides
+// of bolted pieces, which the backward search has to lift.
+fn Board.moves(self, position: Position) -> List<Move> {
+  claim every slide: Slide {
+    if allows(self, position, slide) { result.has((slide, after(self, position, slide))) }
+  }
+
+  var occupied: Squares = 0, moves = List<Move>()
+  moves.reserve(32)
+  for piece in 0..@shapes.size {
+    invariant occupied == occupied_by(self, position, piece)
+
+    occupied |= @squares(position, piece)
+  }
+
+  for piece in 0..@shapes.size {
+    invariant every earlier in 0..piece { has_piece_moves(self, position, earlier, moves) }
+
+    start = @squares(position, piece)
+    room = (@ground & ~occupied) | start
+
+    // Written out, so that each is compiled for its own direction.
+    @add_moves(position, piece, :up, start, room, edit moves)
+    @add_moves(position, piece, :down, start, room, edit moves)
+    @add_moves(position, piece, :left, start, room, edit moves)
+    @add_moves(position, piece, :right, start, room, edit moves)
+  }
+
+  prove every slide: Slide {
+    if allows(self, position, slide) { moves.has((slide, after(self, position, slide))) }
+  } by {
+    prove has_moves(self, position, slide.piece, slide.direction, moves)
+  }
+
+  moves
+}
+
+inline fn Board.add_moves(
+  self,
+  position: Position,
+  piece: Size,
+  direction: Direction,
+  start: Squares,
+  room: Squares,
+  edit moves: List<Move>,
+) {
+  proved require start == placed(self, position, piece) and room == room_for(self, position, piece)
+  claim every move in old moves { moves.has(move) }
+  claim has_moves(self, position, piece, direction, moves)
+
+  var from = start, distance = 1
+  loop {
+    invariant distance >= 1 and from == stepped(start, direction, distance - 1)
+    invariant every move in old moves { moves.has(move) }
+    invariant every slide: Slide {
+      if slide.piece == piece and slide.direction == direction and slide.distance < distance {
+        moves.has((slide, after(self, position, slide)))
+      }
+    }
+
+    to = shifted(from, direction)
+    if to & ~room != 0 or not @has_way_out(room & ~(from | to)) {
+      prove not allows_step(self, position, piece, direction, distance - 1)
+      break
+    }
+
+    moves.push((Slide { piece, direction, distance }, with_piece(position, piece, to)))
+    from = to
+    distance += 1
+  }
+}
+
 fn Board.has_way_out(self, free: Squares) -> Bool {
+  claim result or is_cut_off(self, free)
+
   var reached = @doorstep & free
   while reached & @street_edge == 0 {
+    invariant @doorstep & free & ~reached == 0
+
     var grown = reached
     for direction in Direction.all { grown |= shifted(reached, direction) & free }
-    if grown == reached { return false }
+    if grown == reached {
+      prove shuts_in(self, free, reached)
+      return false
+    }
+
     reached = grown
   }
 
@@ -150,10 +248,14 @@ fn Board.has_way_out(self, free: Squares) -> Bool {
 }
 
 fn Board.squares(self, position: Position, piece: Size) -> Squares {
+  claim result == placed(self, position, piece)
+
   @shapes[piece] << first_bit(position, piece)
 }
 
 fn Board.is_bolted(self, position: Position, piece: Size) -> Bool {
+  claim result == is_home(self, position, piece)
+
   first_bit(position, piece) == first_bit(@finished, piece)
 }
 
@@ -161,9 +263,15 @@ fn Board.is_all_loose(self, position: Position) -> Bool {
   every piece in 0..@shapes.size { not @is_bolted(position, piece) }
 }
 
-fn first_bit(position: Position, piece: Size) -> Int { Int((position >> (8 * piece)) & 0xff) }
+fn first_bit(position: Position, piece: Size) -> Int {
+  claim result == byte_at(position, piece)
+
+  Int((position >> (8 * piece)) & 0xff)
+}
 
 fn with_piece(position: Position, piece: Size, squares: Squares) -> Position {
+  claim result == with_byte(position, piece, squares.trailing_zeros())
+
   (position & ~(u64(0xff) << (8 * piece))) | (u64(squares.trailing_zeros()) << (8 * piece))
 }
 
@@ -185,6 +293,8 @@ fn bit_of(square: Square) -> Int { (square.row + 1) * row_bits + square.column }
 fn square_at(bit: Int) -> Square { Square { column: bit % row_bits, row: bit / row_bits - 1 } }
 
 inline fn shifted(squares: Squares, direction: Direction) -> Squares {
+  claim result == one_step(squares, direction)
+
   match direction {
     :up => squares >> row_bits
     :down => squares << row_bits
