@@ -45,6 +45,7 @@ pub type Deal {
 }
   claim is_solution(@start, @solution)
   claim has_same_plan(@start, @survey.surveyed)
+  claim every piece in @start.pieces { piece.squares != piece.foundation }
   claim @level.min_par <= @solution.size <= @level.max_par
 
 // Any number can be dealt, but these are short enough to remember.

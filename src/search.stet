@@ -3,9 +3,9 @@
 //
 // Dealing tries millions of slides, so this module has its own copy of the rules, on sets of bits.
 // It only proposes slides. Each is made by Site.slide, which has the last word.
-part proofs/survey
+part proofs/survey, proofs/encoding
 
-import ./lot { Direction, Lot, Square }
+import ./lot { Direction, Lot, Square, is_ground }
 import ./site { Piece, Site, Slide, has_same_plan }
 
 // A set of squares, with 8 bits to a row. The first row, the last row and the last column are never
@@ -36,6 +36,7 @@ pub type Survey {
   board: Board,
   slides_left: Map<Position, Size>,
 }
+  claim describes(@board, @surveyed)
   claim @slides_left.get(@board.finished) == 0
   claim every position, left in @slides_left { is_explored(@board, @slides_left, position, left) }
 
@@ -43,6 +44,10 @@ pub type Survey {
 // from more than `max_positions` positions.
 pub fn Survey.of(site: Site, max_positions: Size) -> Survey? {
   require site.pieces.size <= max_pieces
+  require site.pieces.all(piece => {
+    not piece.foundation.is_empty() and piece.foundation.all(square => site.lot.contains(square))
+  })
+
   claim if result is some(survey) { survey.surveyed == site }
 
   board = Board.of(site)
@@ -66,7 +71,10 @@ pub fn Survey.of(site: Site, max_positions: Size) -> Survey? {
             or left == count and further.has(known))
       }
 
+      spec known_before = slides_left
       board.explore(position, count, edit slides_left, edit further)
+      proof stays_explored(board, known_before, slides_left)
+      prove every known in frontier[at..] { known == position or frontier[at + 1..].has(known) }
       if slides_left.size > max_positions { return none }
     }
 
@@ -101,10 +109,15 @@ pub fn Survey.solve(self, site: Site) -> List<Slide>? {
 pub fn Survey.hardest_start(self, site: Site) -> Site? {
   proved require has_same_plan(site, @surveyed)
   claim if result is some(start) { has_same_plan(start, site) }
+  claim if result is some(start) {
+    every piece in start.pieces { piece.squares != piece.foundation }
+  }
 
   position = try @slides_left.keys().last_where(each => @board.is_all_loose(each))
   var pieces = copy site.pieces
   for index, edit piece in pieces {
+    invariant every i in 0..index { pieces[i].squares != pieces[i].foundation }
+
     // Bit numbers run in reading order, so one offset moves every square.
     offset = first_bit(position, index) - first_bit(@board.finished, index)
     piece.squares = piece.foundation.map(square => square_at(bit_of(square) + offset))
@@ -114,10 +127,18 @@ pub fn Survey.hardest_start(self, site: Site) -> Site? {
 }
 
 fn Board.of(site: Site) -> Board {
+  proved require fits_a_board(site)
+  claim describes(result, site)
+
   lot = site.lot
   row = (u64(1) << lot.width) - 1
   var ground: Squares = 0
-  for index in 1..=lot.depth { ground |= row << (index * row_bits) }
+  for index in 1..lot.depth + 1 {
+    invariant every bit in 8..8 * index { bit % 8 >= lot.width or has_bit(ground, bit) }
+
+    ground |= row << (index * row_bits)
+  }
+
   foundations = site.pieces.map(piece => set_of(piece.foundation))
   Board {
     ground: ground & ~set_of([lot.cottage]),
@@ -276,14 +297,27 @@ fn with_piece(position: Position, piece: Size, squares: Squares) -> Position {
 }
 
 fn position_of(pieces: [Squares]) -> Position {
+  claim result == packed(pieces)
+
   var position: Position = 0
-  for piece, squares in pieces { position = with_piece(position, piece, squares) }
+  for piece, squares in pieces {
+    invariant position == packed(pieces[..piece])
+
+    position = with_piece(position, piece, squares)
+  }
+
   position
 }
 
 fn set_of(squares: [Square]) -> Squares {
+  claim result == bits(squares)
+
   var set: Squares = 0
-  for square in squares { set |= u64(1) << bit_of(square) }
+  for at, square in squares {
+    invariant set == bits(squares[..at])
+
+    set |= u64(1) << bit_of(square)
+  }
 
   set
 }

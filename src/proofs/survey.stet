@@ -6,6 +6,12 @@ spec fn byte_at(word: u64, index: Int) -> Int {
 }
 
 spec fn with_byte(word: u64, index: Int, byte: Int) -> u64 {
+  claim if 0 <= byte < 256 {
+    every i in 0..8 {
+      byte_at(result, i) == if i == index { byte } else { byte_at(word, i) }
+    }
+  }
+
   if not (0 <= index < 8 and 0 <= byte < 256) { return word }
   (word & ~(u64(0xff) <<% (8 * index))) | (u64(byte) <<% (8 * index))
 }
@@ -127,4 +133,11 @@ spec fn only_adds(
     and every position, left in map {
       old_map.get(position) == left or left == count and list.has(position)
     }
+}
+
+proof fn stays_explored(board: Board, old_map: Map<Position, Size>, map: Map<Position, Size>) {
+  require every position, left in old_map { map.get(position) == left }
+  claim every position, left in old_map {
+    if is_explored(board, old_map, position, left) { is_explored(board, map, position, left) }
+  }
 }
