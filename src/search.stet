@@ -3,10 +3,13 @@
 //
 // Dealing tries millions of slides, so this module has its own copy of the rules, on sets of bits.
 // It only proposes slides. Each is made by Site.slide, which has the last word.
-part proofs/survey, proofs/encoding
+part proofs/survey, proofs/encoding, proofs/rules
 
-import ./lot { Direction, Lot, Square, is_ground }
-import ./site { Piece, Site, Slide, has_same_plan }
+import ./lot { Direction, Lot, Square, is_ground, leads_out, share_a_side }
+import ./site {
+  Piece, Site, Slide, can_step, covers, has_its_shape, has_room, has_same_plan, is_free_of_others,
+  is_outcome, is_shifted, is_steps_away, stays_clear,
+}
 
 // A set of squares, with 8 bits to a row. The first row, the last row and the last column are never
 // on the lot, so a piece that steps off the lot doesn't wrap around or lose a square.

@@ -172,7 +172,7 @@ spec fn is_free(pieces: [Piece], square: Square) -> Bool {
   every piece in pieces { not piece.squares.has(square) }
 }
 
-spec fn is_free_of_others(pieces: [Piece], index: Int, square: Square) -> Bool {
+pub spec fn is_free_of_others(pieces: [Piece], index: Int, square: Square) -> Bool {
   every other, piece in pieces { other == index or not piece.squares.has(square) }
 }
 
@@ -200,7 +200,7 @@ pub spec fn keeps_bolted_pieces(before: [Piece], after: [Piece]) -> Bool {
     and every i, piece in before { piece.squares != piece.foundation or after[i] == piece }
 }
 
-spec fn is_steps_away(from: Square, direction: Direction, steps: Int, to: Square) -> Bool {
+pub spec fn is_steps_away(from: Square, direction: Direction, steps: Int, to: Square) -> Bool {
   match direction {
     :up => to.column == from.column and to.row == from.row - steps
     :down => to.column == from.column and to.row == from.row + steps
@@ -209,20 +209,20 @@ spec fn is_steps_away(from: Square, direction: Direction, steps: Int, to: Square
   }
 }
 
-spec fn is_shifted(from: [Square], direction: Direction, steps: Int, to: [Square]) -> Bool {
+pub spec fn is_shifted(from: [Square], direction: Direction, steps: Int, to: [Square]) -> Bool {
   to.size == from.size
     and every i in 0..from.size { is_steps_away(from[i], direction, steps, to[i]) }
 }
 
 // The sliding piece is on this square once it has gone so many steps.
-spec fn covers(pieces: [Piece], slide: Slide, steps: Int, square: Square) -> Bool {
+pub spec fn covers(pieces: [Piece], slide: Slide, steps: Int, square: Square) -> Bool {
   slide.piece < pieces.size and any from in pieces[slide.piece].squares {
     is_steps_away(from, slide.direction, steps, square)
   }
 }
 
 // No piece touches the path at any moment of this step. The first step is number 0.
-spec fn stays_clear(pieces: [Piece], slide: Slide, step: Int, path: [Square]) -> Bool {
+pub spec fn stays_clear(pieces: [Piece], slide: Slide, step: Int, path: [Square]) -> Bool {
   every square in path {
     is_free_of_others(pieces, slide.piece, square)
       and not covers(pieces, slide, step, square)
@@ -230,7 +230,7 @@ spec fn stays_clear(pieces: [Piece], slide: Slide, step: Int, path: [Square]) ->
   }
 }
 
-spec fn has_room(lot: Lot, pieces: [Piece], slide: Slide, steps: Int) -> Bool {
+pub spec fn has_room(lot: Lot, pieces: [Piece], slide: Slide, steps: Int) -> Bool {
   every square: Square {
     if covers(pieces, slide, steps, square) {
       is_ground(lot, square) and is_free_of_others(pieces, slide.piece, square)
@@ -238,7 +238,7 @@ spec fn has_room(lot: Lot, pieces: [Piece], slide: Slide, steps: Int) -> Bool {
   }
 }
 
-spec fn can_step(lot: Lot, pieces: [Piece], slide: Slide, step: Int) -> Bool {
+pub spec fn can_step(lot: Lot, pieces: [Piece], slide: Slide, step: Int) -> Bool {
   has_room(lot, pieces, slide, step + 1) and any path: List<Square> {
     leads_out(lot, path) and stays_clear(pieces, slide, step, path)
   }

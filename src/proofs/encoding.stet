@@ -31,6 +31,10 @@ spec fn packed(sets: [Squares]) -> Position {
   with_byte(packed(sets[..sets.size - 1]), sets.size - 1, last.trailing_zeros())
 }
 
+spec fn position_for(site: Site) -> Position {
+  packed(site.pieces.map(piece => bits(piece.squares)))
+}
+
 spec fn shape_of(set: Squares) -> Squares {
   if set == 0 { 0 } else { set >> set.trailing_zeros() }
 }
@@ -58,4 +62,91 @@ spec fn describes(board: Board, site: Site) -> Bool {
     and board.finished == packed(site.pieces.map(piece => bits(piece.foundation)))
     and board.shapes.size == site.pieces.size
     and every i, piece in site.pieces { board.shapes[i] == shape_of(bits(piece.foundation)) }
+}
+
+// A position puts each piece on the squares that it has in the site, and knows if it's bolted.
+proof fn is_placed(board: Board, site: Site, index: Int) {
+  require describes(board, site), 0 <= index < site.pieces.size
+
+  spec piece = site.pieces[index]
+  claim placed(board, position_for(site), index) == bits(piece.squares)
+  claim is_home(board, position_for(site), index) == (piece.squares == piece.foundation)
+
+  prove has_its_shape(piece)
+  offset = bit_number(piece.squares[0]) - bit_number(piece.foundation[0])
+  prove every i in 0..piece.squares.size {
+    is_on_lot(site.lot, piece.squares[i])
+      and is_on_lot(site.lot, piece.foundation[i])
+      and bit_number(piece.squares[i]) == bit_number(piece.foundation[i]) + offset
+  }
+
+  moves_bits(piece.foundation, offset, piece.squares)
+  prove has_bit(bits(piece.foundation), bit_number(piece.foundation[0]))
+  keeps_shape(bits(piece.foundation), offset, bits(piece.squares))
+  prove byte_at(position_for(site), index) == bits(piece.squares).trailing_zeros()
+  prove byte_at(board.finished, index) == bits(piece.foundation).trailing_zeros()
+  prove if offset == 0 { piece.squares[0] == piece.foundation[0] }
+}
+
+// The second set is the first with every bit moved by this offset, and none lost.
+spec fn is_offset(from: Squares, offset: Int, to: Squares) -> Bool {
+  (every k in 0..64 {
+    if has_bit(from, k) { has_bit(to, k + offset) }
+  })
+    and every k in 0..64 {
+      if has_bit(to, k) { has_bit(from, k - offset) }
+    }
+}
+
+proof fn moves_bits(from: [Square], offset: Int, to: [Square]) {
+  require from.size == to.size,
+    every i in 0..from.size {
+      0 <= bit_number(from[i]) < 64
+        and 0 <= bit_number(to[i]) < 64
+        and bit_number(to[i]) == bit_number(from[i]) + offset
+    }
+
+  claim is_offset(bits(from), offset, bits(to))
+}
+
+proof fn keeps_shape(from: Squares, offset: Int, to: Squares) {
+  require from != 0, is_offset(from, offset, to)
+  claim to != 0 and to.trailing_zeros() == from.trailing_zeros() + offset
+  claim shape_of(from) <<% to.trailing_zeros() == to
+
+  finds_first_bit(from)
+  finds_first_bit(to)
+  a = from.trailing_zeros()
+  b = to.trailing_zeros()
+  prove has_bit(to, a + offset)
+  prove has_bit(from, b - offset)
+  prove b == a + offset
+  prove every k in 0..64 { has_bit((from >> a) <<% b, k) == has_bit(to, k) } by {
+    shifts_up(from >> a, b, k)
+    shifts_down(from, a, k - b)
+  }
+
+  same_bits((from >> a) <<% b, to)
+}
+
+proof fn finds_first_bit(set: u64) {
+  claim if set != 0 { has_bit(set, set.trailing_zeros()) }
+  claim every k in 0..64 {
+    if has_bit(set, k) { set != 0 and set.trailing_zeros() <= k }
+  }
+}
+
+proof fn shifts_up(set: u64, count: Int, k: Int) {
+  require 0 <= count < 64
+  claim if 0 <= k < 64 { has_bit(set <<% count, k) == has_bit(set, k - count) }
+}
+
+proof fn shifts_down(set: u64, count: Int, k: Int) {
+  require 0 <= count < 64
+  claim if 0 <= k < 64 { has_bit(set >> count, k) == has_bit(set, k + count) }
+}
+
+proof fn same_bits(a: u64, b: u64) {
+  require every k in 0..64 { has_bit(a, k) == has_bit(b, k) }
+  claim a == b
 }

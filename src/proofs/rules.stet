@@ -1,0 +1,279 @@
+// The search's copy of the rules allows every slide that the real ones do.
+part of search
+
+// Like the search, this leaves out the rule that a bolted piece can't move.
+pub proof fn misses_no_slide(survey: Survey, site: Site, slide: Slide, next: Site) {
+  require has_same_plan(site, survey.surveyed), next.lot == site.lot
+  require slide.piece < site.pieces.size, is_outcome(site.pieces, slide, next.pieces)
+  require every step in 0..slide.distance { can_step(site.lot, site.pieces, slide, step) }
+  claim allows(survey.board, position_for(site), slide)
+  claim after(survey.board, position_for(site), slide) == position_for(next)
+
+  board = survey.board
+  describes_same_plan(board, survey.surveyed, site)
+  from = site.pieces[slide.piece].squares
+  to = next.pieces[slide.piece].squares
+  prove is_shifted(from, slide.direction, slide.distance, to)
+  prove is_ground(site.lot, from[0]) and is_ground(site.lot, to[0])
+  prove is_steps_away(from[0], slide.direction, slide.distance, to[0])
+  prove slide.distance <= 7
+  prove every step in 0..slide.distance {
+    allows_step(board, position_for(site), slide.piece, slide.direction, step)
+  } by {
+    prove has_room(site.lot, site.pieces, slide, step) by {
+      if step > 0 { prove can_step(site.lot, site.pieces, slide, step - 1) }
+    }
+
+    misses_no_step(board, site, slide, step)
+  }
+
+  lands_in_place(board, site, slide, next)
+}
+
+proof fn describes_same_plan(board: Board, site: Site, other: Site) {
+  require describes(board, site), has_same_plan(other, site)
+  claim describes(board, other)
+
+  prove other.pieces.map(piece => bits(piece.foundation))
+    == site.pieces.map(piece => bits(piece.foundation))
+}
+
+proof fn misses_no_step(board: Board, site: Site, slide: Slide, step: Int) {
+  require describes(board, site), slide.piece < site.pieces.size, 0 <= step < 7
+  require has_room(site.lot, site.pieces, slide, step), can_step(site.lot, site.pieces, slide, step)
+  claim allows_step(board, position_for(site), slide.piece, slide.direction, step)
+
+  start = placed(board, position_for(site), slide.piece)
+  room = room_for(board, position_for(site), slide.piece)
+  from = stepped(start, slide.direction, step)
+  to = stepped(start, slide.direction, step + 1)
+  prove every k in 0..64 {
+    if has_bit(to, k) { has_bit(room, k) }
+  } by {
+    is_covered(board, site, slide, step + 1, k)
+    prove every square: Square {
+      if covers(site.pieces, slide, step + 1, square) { has_bit(room, bit_number(square)) }
+    } by {
+      is_in_room(board, site, slide.piece, square)
+    }
+  }
+
+  is_subset(to, room)
+  free = room & ~(from | to)
+  prove every path: List<Square> {
+    if leads_out(site.lot, path) and stays_clear(site.pieces, slide, step, path) {
+      not is_cut_off(board, free)
+    }
+  } by {
+    prove every square in path { has_bit(free, bit_number(square)) } by {
+      is_in_room(board, site, slide.piece, square)
+      is_not_covered(board, site, slide, step, square)
+      is_not_covered(board, site, slide, step + 1, square)
+      combines(from, to, bit_number(square))
+      combines(room, from | to, bit_number(square))
+    }
+
+    prove every inside: Squares { not shuts_in(board, free, inside) } by {
+      if shuts_in(board, free, inside) {
+        walks_inside(board, site.lot, free, inside, path, path.size - 1)
+        combines(inside, board.street_edge, bit_number(path[path.size - 1]))
+      }
+    }
+  }
+}
+
+// Ground that no other piece stands on is in a piece's room.
+proof fn is_in_room(board: Board, site: Site, index: Int, square: Square) {
+  require describes(board, site), 0 <= index < site.pieces.size
+  require is_ground(site.lot, square), is_free_of_others(site.pieces, index, square)
+  claim has_bit(room_for(board, position_for(site), index), bit_number(square))
+
+  position = position_for(site)
+  bit = bit_number(square)
+  prove every other in 0..site.pieces.size {
+    other == index or not has_bit(placed(board, position, other), bit)
+  } by {
+    is_placed(board, site, other)
+  }
+
+  occupied = occupied_by(board, position, site.pieces.size)
+  has_occupant(board, position, site.pieces.size, bit)
+  combines(board.ground, occupied, bit)
+  combines(board.ground & ~occupied, placed(board, position, index), bit)
+}
+
+proof fn has_occupant(board: Board, position: Position, count: Int, bit: Int) {
+  claim if has_bit(occupied_by(board, position, count), bit) {
+    any piece in 0..count { has_bit(placed(board, position, piece), bit) }
+  }
+
+  if count > 0 {
+    has_occupant(board, position, count - 1, bit)
+    combines(occupied_by(board, position, count - 1), placed(board, position, count - 1), bit)
+  }
+}
+
+// Each bit of the sliding piece is a square that it covers.
+proof fn is_covered(board: Board, site: Site, slide: Slide, steps: Int, bit: Int) {
+  require describes(board, site), slide.piece < site.pieces.size, 0 <= steps <= 7
+
+  spec start = placed(board, position_for(site), slide.piece)
+  claim if has_bit(stepped(start, slide.direction, steps), bit) {
+    any square: Square {
+      covers(site.pieces, slide, steps, square) and bit_number(square) == bit
+    }
+  }
+
+  is_placed(board, site, slide.piece)
+  steps_bits(start, slide.direction, steps, bit)
+  prove every from in site.pieces[slide.piece].squares {
+    if bit_number(from) + bit_offset(slide.direction, steps) == bit {
+      any square: Square {
+        covers(site.pieces, slide, steps, square) and bit_number(square) == bit
+      }
+    }
+  } by {
+    prove is_ground(site.lot, from)
+    to = match slide.direction {
+      :up => Square { ..from, row: from.row - steps }
+      :down => Square { ..from, row: from.row + steps }
+      :left => Square { ..from, column: from.column - steps }
+      :right => Square { ..from, column: from.column + steps }
+    }
+
+    prove is_steps_away(from, slide.direction, steps, to)
+    prove covers(site.pieces, slide, steps, to) and bit_number(to) == bit
+  }
+}
+
+// A piece that has room hasn't wrapped around, so its bits stand for no other squares.
+proof fn is_not_covered(board: Board, site: Site, slide: Slide, steps: Int, square: Square) {
+  require describes(board, site), slide.piece < site.pieces.size, 0 <= steps <= 7
+  require has_room(site.lot, site.pieces, slide, steps)
+  require is_ground(site.lot, square), not covers(site.pieces, slide, steps, square)
+
+  spec start = placed(board, position_for(site), slide.piece)
+  claim not has_bit(stepped(start, slide.direction, steps), bit_number(square))
+
+  is_covered(board, site, slide, steps, bit_number(square))
+}
+
+// A walk across free squares can't leave the ones that shut her in.
+proof fn walks_inside(
+  board: Board,
+  lot: Lot,
+  free: Squares,
+  inside: Squares,
+  path: [Square],
+  step: Int,
+) {
+  require describes_lot(board, lot), shuts_in(board, free, inside), leads_out(lot, path)
+  require 0 <= step < path.size, every square in path { has_bit(free, bit_number(square)) }
+  claim has_bit(inside, bit_number(path[step]))
+
+  bit = bit_number(path[step])
+  if step == 0 {
+    combines(board.doorstep, free, bit)
+    combines(board.doorstep & free, inside, bit)
+  } else {
+    walks_inside(board, lot, free, inside, path, step - 1)
+    prove share_a_side(path[step - 1], path[step])
+    direction: Direction = if path[step].row < path[step - 1].row {
+      :up
+    } else if path[step].row > path[step - 1].row {
+      :down
+    } else if path[step].column < path[step - 1].column {
+      :left
+    } else {
+      :right
+    }
+
+    prove bit == bit_number(path[step - 1]) + bit_offset(direction, 1)
+    steps_bit(inside, direction, bit)
+    combines(one_step(inside, direction), free, bit)
+    combines(one_step(inside, direction) & free, inside, bit)
+  }
+}
+
+proof fn lands_in_place(board: Board, site: Site, slide: Slide, next: Site) {
+  require describes(board, site), next.lot == site.lot
+  require slide.piece < site.pieces.size, is_outcome(site.pieces, slide, next.pieces)
+  claim after(board, position_for(site), slide) == position_for(next)
+
+  from = site.pieces[slide.piece].squares
+  to = next.pieces[slide.piece].squares
+  offset = bit_offset(slide.direction, slide.distance)
+  prove is_shifted(from, slide.direction, slide.distance, to)
+  prove every i in 0..from.size {
+    is_ground(site.lot, from[i])
+      and is_ground(site.lot, to[i])
+      and bit_number(to[i]) == bit_number(from[i]) + offset
+  }
+
+  moves_bits(from, offset, to)
+  is_placed(board, site, slide.piece)
+  landed = stepped(bits(from), slide.direction, slide.distance)
+  prove every k in 0..64 { has_bit(landed, k) == has_bit(bits(to), k) } by {
+    steps_bits(bits(from), slide.direction, slide.distance, k)
+  }
+
+  same_bits(landed, bits(to))
+  prove every i in 0..site.pieces.size {
+    i == slide.piece or next.pieces[i].squares == site.pieces[i].squares
+  } by {
+    if i != slide.piece {
+      prove is_shifted(site.pieces[i].squares, slide.direction, 0, next.pieces[i].squares)
+    }
+  }
+
+  same_bytes(after(board, position_for(site), slide), position_for(next))
+}
+
+spec fn bit_offset(direction: Direction, steps: Int) -> Int {
+  match direction {
+    :up => -8 * steps
+    :down => 8 * steps
+    :left => -steps
+    :right => steps
+  }
+}
+
+proof fn steps_bit(set: Squares, direction: Direction, k: Int) {
+  claim has_bit(one_step(set, direction), k)
+    == (0 <= k < 64 and has_bit(set, k - bit_offset(direction, 1)))
+
+  shifts_up(set, 1, k)
+  shifts_up(set, 8, k)
+  shifts_down(set, 1, k)
+  shifts_down(set, 8, k)
+}
+
+proof fn steps_bits(set: Squares, direction: Direction, steps: Int, k: Int) {
+  require steps >= 0
+  claim has_bit(stepped(set, direction, steps), k)
+    == (0 <= k < 64 and has_bit(set, k - bit_offset(direction, steps)))
+
+  if steps > 0 {
+    steps_bit(stepped(set, direction, steps - 1), direction, k)
+    steps_bits(set, direction, steps - 1, k - bit_offset(direction, 1))
+  }
+}
+
+proof fn combines(a: u64, b: u64, k: Int) {
+  claim has_bit(a | b, k) == (has_bit(a, k) or has_bit(b, k))
+  claim has_bit(a & b, k) == (has_bit(a, k) and has_bit(b, k))
+  claim has_bit(a & ~b, k) == (has_bit(a, k) and not has_bit(b, k))
+}
+
+proof fn is_subset(part: u64, whole: u64) {
+  require every k in 0..64 {
+    if has_bit(part, k) { has_bit(whole, k) }
+  }
+
+  claim part & ~whole == 0
+}
+
+proof fn same_bytes(a: u64, b: u64) {
+  require every i in 0..8 { byte_at(a, i) == byte_at(b, i) }
+  claim a == b
+}
