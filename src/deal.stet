@@ -4,6 +4,7 @@ import ./lot { Depth, Lot, Square, Width }
 import ./search { Survey }
 import ./site {
   Kind, Piece, Site, Slide, has_one_end, has_same_plan, is_solution, leads_to, stops_at,
+  takes_at_least,
 }
 
 pub table Level | width: Width | depth: Depth | piece_count: Size | min_par: Size | max_par: Size {
@@ -43,7 +44,7 @@ pub type Deal {
   pub readonly solution: List<Slide>,
   pub readonly survey: Survey,
 }
-  claim is_solution(@start, @solution)
+  claim is_solution(@start, @solution) and takes_at_least(@start, @solution.size)
   claim has_same_plan(@start, @survey.surveyed)
   claim every piece in @start.pieces { piece.squares != piece.foundation }
   claim @level.min_par <= @solution.size <= @level.max_par
@@ -68,7 +69,12 @@ pub fn Deal.new(level: Level, number: SiteNumber) -> Deal {
   }
 }
 
-pub fn Deal.par(self) -> Size { @solution.size }
+pub fn Deal.par(self) -> Size {
+  claim takes_at_least(@start, result)
+  claim any slides: List<Slide> { is_solution(@start, slides) and slides.size == result }
+
+  @solution.size
+}
 
 // Checks a solution by playing it through the rules.
 pub fn finishes(start: Site, slides: [Slide]) -> Bool {

@@ -1,8 +1,8 @@
 // One player's attempt at one deal.
 import ./deal { Deal, finishes }
 import ./site {
-  Site, Slide, has_same_plan, is_legal, is_outcome, is_slide, is_solution, keeps_bolted_pieces,
-  leads_to,
+  Site, Slide, has_same_plan, is_hopeless, takes_at_least, is_legal, is_outcome, is_slide,
+  is_solution, keeps_bolted_pieces, leads_to,
 }
 
 pub type Game { pub readonly deal: Deal, pub readonly site: Site, history: List<Slide> }
@@ -81,7 +81,11 @@ pub fn Game.restart(edit self) {
 
 // Returns a shortest sequence that finishes the site from here, or none if it's hopeless.
 pub fn Game.solve(self) -> List<Slide>? {
-  claim if result is some(slides) { is_solution(@site, slides) }
+  claim if result is some(slides) {
+    is_solution(@site, slides) and takes_at_least(@site, slides.size)
+  }
+
+  claim (result is none) == is_hopeless(@site)
 
   slides = try @deal.survey.solve(@site)
   if not finishes(@site, slides) { panic("the search and the rules disagree") }

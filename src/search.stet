@@ -7,8 +7,9 @@ part proofs/survey, proofs/encoding, proofs/rules
 
 import ./lot { Direction, Lot, Square, is_ground, leads_out, share_a_side }
 import ./site {
-  Piece, Site, Slide, can_step, covers, has_its_shape, has_room, has_same_plan, is_free_of_others,
-  is_outcome, is_shifted, is_steps_away, stays_clear,
+  Piece, Site, Slide, can_go_back, is_hopeless, is_slide, is_solution, leads_to, takes_at_least,
+  can_step, covers, has_its_shape, has_room, has_same_plan, is_free_of_others, is_outcome,
+  is_shifted, is_steps_away, stays_clear,
 }
 
 // A set of squares, with 8 bits to a row. The first row, the last row and the last column are never
@@ -90,11 +91,15 @@ pub fn Survey.of(site: Site, max_positions: Size) -> Survey? {
 // Returns a shortest sequence that bolts down every piece, or none if there isn't one.
 pub fn Survey.solve(self, site: Site) -> List<Slide>? {
   proved require has_same_plan(site, @surveyed)
+  claim if result is some(slides) { takes_at_least(site, slides.size) } else { is_hopeless(site) }
 
+  proof bounds_solutions(self, site)
   var position = position_of(site.pieces.map(piece => set_of(piece.squares)))
   count = try @slides_left.get(position)
   var slides = List<Slide>()
   for left in reverse 0..count {
+    invariant slides.size + left == count
+
     moves = @board.moves(position)
     (slide, next) = moves.first_where(((slide, next)) => {
       not @board.is_bolted(position, slide.piece) and @slides_left.get(next) == left

@@ -281,3 +281,13 @@ pub spec fn is_solution(start: Site, slides: [Slide]) -> Bool {
     leads_to(start, slides, end) and every piece in end.pieces { piece.squares == piece.foundation }
   }
 }
+
+pub spec fn is_hopeless(site: Site) -> Bool {
+  every slides: List<Slide> { not is_solution(site, slides) }
+}
+
+pub spec fn takes_at_least(site: Site, count: Int) -> Bool {
+  every slides: List<Slide> {
+    if is_solution(site, slides) { slides.size >= count }
+  }
+}

@@ -1,8 +1,72 @@
-// The search's copy of the rules allows every slide that the real ones do.
+// The search's copy of the rules allows every slide that the real ones do, so it misses no
+// solution.
 part of search
 
+// A site that has a solution is in the survey, with a count that's no more than its length.
+proof fn bounds_solutions(survey: Survey, site: Site) {
+  require has_same_plan(site, survey.surveyed)
+  claim every slides: List<Slide> {
+    if is_solution(site, slides) { is_within(survey, site, slides.size) }
+  } by {
+    prove every end: Site {
+      if leads_to(site, slides, end)
+          and (every piece in end.pieces { piece.squares == piece.foundation }) {
+        is_within(survey, site, slides.size)
+      }
+    } by {
+      keeps_plan(site, slides, end)
+      describes_same_plan(survey.board, survey.surveyed, end)
+      prove end.pieces.map(piece => bits(piece.squares))
+        == end.pieces.map(piece => bits(piece.foundation))
+      traces_back(survey, site, slides, end, 0)
+    }
+  }
+}
+
+spec fn is_within(survey: Survey, site: Site, count: Int) -> Bool {
+  survey.slides_left.get(position_for(site)) is some(left) and left <= count
+}
+
+proof fn keeps_plan(start: Site, slides: [Slide], end: Site) {
+  claim if leads_to(start, slides, end) { has_same_plan(end, start) }
+  decreases slides.size
+
+  if slides.last() is some(last) {
+    prove every before: Site {
+      if leads_to(start, slides[..slides.size - 1], before) and is_slide(before, last, end) {
+        has_same_plan(end, start)
+      }
+    } by {
+      keeps_plan(start, slides[..slides.size - 1], before)
+    }
+  }
+}
+
+// The survey has followed these slides backward, or found something as short.
+proof fn traces_back(survey: Survey, start: Site, slides: [Slide], end: Site, count: Int) {
+  require has_same_plan(end, survey.surveyed), is_within(survey, end, count)
+  claim if leads_to(start, slides, end) { is_within(survey, start, count + slides.size) }
+  decreases slides.size
+
+  if slides.last() is some(last) {
+    earlier = slides[..slides.size - 1]
+    prove every before: Site {
+      if leads_to(start, earlier, before) and is_slide(before, last, end) {
+        is_within(survey, start, count + slides.size)
+      }
+    } by {
+      can_go_back(before, last, end)
+      misses_no_slide(survey, end, last.reversed(), before)
+      describes_same_plan(survey.board, survey.surveyed, before)
+      is_placed(survey.board, before, last.piece)
+      prove is_within(survey, before, count + 1)
+      traces_back(survey, start, earlier, before, count + 1)
+    }
+  }
+}
+
 // Like the search, this leaves out the rule that a bolted piece can't move.
-pub proof fn misses_no_slide(survey: Survey, site: Site, slide: Slide, next: Site) {
+proof fn misses_no_slide(survey: Survey, site: Site, slide: Slide, next: Site) {
   require has_same_plan(site, survey.surveyed), next.lot == site.lot
   require slide.piece < site.pieces.size, is_outcome(site.pieces, slide, next.pieces)
   require every step in 0..slide.distance { can_step(site.lot, site.pieces, slide, step) }
