@@ -91,3 +91,33 @@ pub fn Game.solve(self) -> List<Slide>? {
   if not finishes(@site, slides) { panic("the search and the rules disagree") }
   slides
 }
+
+// The rest of this file says what would let the player down, and that it never happens.
+
+// Nobody finishes in fewer slides than par.
+pub proof fn par_is_never_beaten(game: Game) {
+  claim if game.site.is_finished() { game.slide_count() >= game.deal.par() }
+
+  prove if game.site.is_finished() { is_solution(game.deal.start, game.history) }
+}
+
+// A site isn't hopeless as it's dealt, so a restart always helps.
+pub proof fn start_is_never_hopeless(game: Game) {
+  claim if game.slide_count() == 0 { not is_hopeless(game.site) }
+}
+
+// Following the hints never meets a refusal, a dead end or a circle.
+pub proof fn hints_lead_on(game: Game, next: Game) {
+  claim if game.solve() returns some(slides) and slides.first() is some(hint) {
+    is_legal(game.site.lot, game.site.pieces, hint)
+      and if is_slide(game.site, hint, next.site) and next.solve() returns answer {
+        answer is some(rest) and rest.size < slides.size
+      }
+  }
+
+  // They only run out when the site is finished.
+  claim if game.solve() returns some(slides) { slides.is_empty() == game.site.is_finished() }
+
+  site.goes_on(game.site, next.site)
+  prove if game.site.is_finished() { is_solution(game.site, []) }
+}

@@ -51,6 +51,50 @@ pub proof fn stops_at(start: Site, slides: [Slide], at: Int, reached: Site, end:
   }
 }
 
+// After a solution's first slide, the rest of it is a solution.
+pub proof fn goes_on(start: Site, next: Site) {
+  claim every slides: List<Slide> {
+    if slides.size > 0 and is_solution(start, slides) {
+      is_legal(start.lot, start.pieces, slides[0])
+        and if is_slide(start, slides[0], next) { is_solution(next, slides[1..]) }
+    }
+  } by {
+    prove every end: Site {
+      if leads_to(start, slides, end) {
+        is_legal(start.lot, start.pieces, slides[0])
+          and if is_slide(start, slides[0], next) { leads_to(next, slides[1..], end) }
+      }
+    } by {
+      stops_at(start, slides, 0, start, end)
+      drops_first(start, slides, next, end)
+    }
+  }
+}
+
+proof fn drops_first(start: Site, slides: [Slide], next: Site, end: Site) {
+  require slides.size > 0
+  claim if leads_to(start, slides, end) and is_slide(start, slides[0], next) {
+    leads_to(next, slides[1..], end)
+  }
+
+  decreases slides.size
+
+  earlier = slides[..slides.size - 1]
+  prove every before: Site {
+    if leads_to(start, earlier, before)
+        and is_slide(before, slides[slides.size - 1], end)
+        and is_slide(start, slides[0], next) {
+      leads_to(next, slides[1..], end)
+    }
+  } by {
+    if earlier.size == 0 {
+      is_one_to_one(start, slides[0], next, end)
+    } else {
+      drops_first(start, earlier, next, before)
+    }
+  }
+}
+
 // Whatever site this slide came from, the reverse slide leads back to it and to no other.
 pub proof fn can_be_undone(now: Site, slide: Slide) {
   spec back = slide.reversed()
