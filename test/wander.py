@@ -1,0 +1,129 @@
+#!/usr/bin/env python3
+"""Plays the built program badly, and checks each reply and drawing against the plain rules.
+
+The proofs stop at Game, so this covers the code between it and the player.
+"""
+import collections
+import random
+
+from rules import STEPS, can_walk_out, is_bolted, pieces, trail
+from terminal import ask, deal, leave, panels, squares
+
+HOPELESS = "A bolted piece is in the way"
+seen = collections.Counter()
+
+
+class Player:
+    def __init__(self, level, number):
+        self.site, self.plan, self.par = deal(level, number)
+        self.start = pieces(self.site)
+        self.history = []  # Each slide's letter, and the pieces as they were before it.
+        self.is_hopeless = False
+
+    def send(self, command, expected_pieces):
+        """Returns the last line of the reply, and checks the drawing that "look" then gives."""
+        # Replies vary in length, so the first line of the help marks where this one ends.
+        reply = ask(f"{command}\nhelp".encode(), "Slide each piece")[-2]
+        lines = ask(b"look", "Site ")
+        self.site, plan = panels(lines)
+        assert pieces(self.site) == expected_pieces, command
+
+        bolted = [letter for letter in self.start if is_bolted(self.site, self.plan, letter)]
+        status = f"Slides: {len(self.history)}   Par: {self.par}   Bolted: {len(bolted)} of "
+        assert lines[-1].endswith(f"{status}{len(self.start)}\n"), (command, lines[-1])
+        for letter, place in expected_pieces.items():
+            assert squares(plan, letter.lower()) == squares(self.plan, letter.lower())
+            assert {self.site[square][0] for square in place} == {"#" if letter in bolted else " "}
+        off_path = {square for square, tile in self.site.items() if tile[0] != "░"}
+        assert can_walk_out(self.site, off_path), "the path that's drawn doesn't lead out"
+        return reply
+
+    def is_finished(self):
+        return all(is_bolted(self.site, self.plan, letter) for letter in self.start)
+
+    def slide(self, letter, direction, distance):
+        before = pieces(self.site)
+        places = trail(self.site, self.plan, letter, direction, distance)
+        command = f"{letter} {direction} {distance}"
+        if not places:
+            assert self.send(command, before).startswith("No: "), command
+            seen["refused"] += 1
+            return
+
+        self.history.append((letter, before))
+        reply = self.send(command, {**before, letter: places[-1]})
+        if self.is_finished():
+            extra = len(self.history) - self.par
+            assert extra >= 0
+            assert reply.startswith(f"That's {extra} over par." if extra else "That's par,"), reply
+            seen["finished"] += 1
+        elif not is_bolted(self.site, self.plan, letter):
+            assert reply.startswith("You slide") and reply.endswith(f" {command}.\n"), reply
+        elif reply.startswith(HOPELESS):
+            self.is_hopeless = True
+            seen["warned"] += 1
+        else:
+            assert reply.startswith("You bolt down") and not self.is_hopeless, reply
+            seen["bolted"] += 1
+
+    def undo(self):
+        if not self.history:
+            assert self.send("undo", pieces(self.site)) == "There's no slide to take back.\n"
+        elif is_bolted(self.site, self.plan, self.history[-1][0]):
+            assert self.send("undo", pieces(self.site)).startswith("That slide bolted")
+            seen["undo refused"] += 1
+        else:
+            assert self.send("undo", self.history.pop()[1]) == "You take back a slide.\n"
+            seen["undone"] += 1
+
+    def restart(self):
+        self.history, self.is_hopeless = [], False
+        self.send("restart", self.start)
+
+    def hint(self):
+        """Returns the slide and how many are left, or none if the player has been warned."""
+        reply = self.send("hint", pieces(self.site))
+        assert reply.startswith(HOPELESS) == self.is_hopeless, reply
+        if self.is_hopeless:
+            return None
+        _, slide, rest = reply.split('"')
+        letter, direction, distance = slide.split()
+        return (letter.upper(), direction, int(distance)), int(rest.split()[-2])
+
+
+def wander(level, number):
+    player, rng = Player(level, number), random.Random(number)
+    for _ in range(150):
+        if player.is_finished():
+            player.restart()
+        slides = [(p, way, far) for p in player.start for way in STEPS for far in (1, 2, 3, 5)]
+        rng.shuffle(slides)
+        allowed = (slide for slide in slides if trail(player.site, player.plan, *slide))
+        roll = rng.random()
+        if roll < 0.3:
+            player.slide(*slides[0])  # Most of these are refused.
+        elif roll < 0.75:
+            player.slide(*next(allowed, slides[0]))
+        elif roll < 0.88:
+            player.undo()
+        elif roll < 0.99:
+            player.hint()
+        else:
+            player.restart()
+
+    # Wherever that has left the pieces, the hints finish the site in as many slides as they say.
+    if player.is_finished() or not player.hint():
+        player.restart()
+    for left in range(player.hint()[1], 0, -1):
+        slide, promised = player.hint()
+        assert promised == left
+        player.slide(*slide)
+    assert player.is_finished()
+
+
+for level in ["easy", "medium", "hard"]:
+    for number in range(1, 11):
+        wander(level, number)
+leave()
+for event in ["refused", "bolted", "warned", "finished", "undone", "undo refused"]:
+    assert seen[event] >= 10, f"the games hardly tried this: {event}"
