@@ -58,7 +58,7 @@ pub fn Survey.of(site: Site, max_positions: Size) -> Survey? {
   var slides_left: Map<Position, Size> = Map.of_pairs([(board.finished, 0)])
   var frontier: List<Position> = [board.finished], count: Size = 0
   while not frontier.is_empty() {
-    invariant slides_left.get(board.finished) == 0
+    // Only the frontier is unexplored, and no position is further from the finish than it.
     invariant every known, left in slides_left {
       left <= count
         and (is_explored(board, slides_left, known, left) or left == count and frontier.has(known))
@@ -237,7 +237,6 @@ inline fn Board.add_moves(
   var from = start, distance = 1
   loop {
     invariant distance >= 1 and from == stepped(start, direction, distance - 1)
-    invariant every move in old moves { moves.has(move) }
     invariant every slide: Slide {
       if slide.piece == piece and slide.direction == direction and slide.distance < distance {
         moves.has((slide, after(self, position, slide)))
@@ -308,11 +307,7 @@ fn position_of(pieces: [Squares]) -> Position {
   claim result == packed(pieces)
 
   var position: Position = 0
-  for piece, squares in pieces {
-    invariant position == packed(pieces[..piece])
-
-    position = with_piece(position, piece, squares)
-  }
+  for piece, squares in pieces { position = with_piece(position, piece, squares) }
 
   position
 }

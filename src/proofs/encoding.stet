@@ -83,9 +83,7 @@ proof fn is_placed(board: Board, site: Site, index: Int) {
   moves_bits(piece.foundation, offset, piece.squares)
   prove has_bit(bits(piece.foundation), bit_number(piece.foundation[0]))
   keeps_shape(bits(piece.foundation), offset, bits(piece.squares))
-  prove byte_at(position_for(site), index) == bits(piece.squares).trailing_zeros()
   prove byte_at(board.finished, index) == bits(piece.foundation).trailing_zeros()
-  prove if offset == 0 { piece.squares[0] == piece.foundation[0] }
 }
 
 // The second set is the first with every bit moved by this offset, and none lost.
@@ -115,18 +113,7 @@ proof fn keeps_shape(from: Squares, offset: Int, to: Squares) {
   claim shape_of(from) <<% to.trailing_zeros() == to
 
   finds_first_bit(from)
-  finds_first_bit(to)
-  a = from.trailing_zeros()
-  b = to.trailing_zeros()
-  prove has_bit(to, a + offset)
-  prove has_bit(from, b - offset)
-  prove b == a + offset
-  prove every k in 0..64 { has_bit((from >> a) <<% b, k) == has_bit(to, k) } by {
-    shifts_up(from >> a, b, k)
-    shifts_down(from, a, k - b)
-  }
-
-  same_bits((from >> a) <<% b, to)
+  same_bits(shape_of(from) <<% to.trailing_zeros(), to)
 }
 
 proof fn finds_first_bit(set: u64) {

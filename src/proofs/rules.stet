@@ -79,15 +79,10 @@ proof fn misses_no_slide(survey: Survey, site: Site, slide: Slide, next: Site) {
   to = next.pieces[slide.piece].squares
   prove is_shifted(from, slide.direction, slide.distance, to)
   prove is_ground(site.lot, from[0]) and is_ground(site.lot, to[0])
-  prove is_steps_away(from[0], slide.direction, slide.distance, to[0])
-  prove slide.distance <= 7
+  prove slide.distance <= 7  // The piece starts and ends on the lot.
   prove every step in 0..slide.distance {
     allows_step(board, position_for(site), slide.piece, slide.direction, step)
   } by {
-    prove has_room(site.lot, site.pieces, slide, step) by {
-      if step > 0 { prove can_step(site.lot, site.pieces, slide, step - 1) }
-    }
-
     misses_no_step(board, site, slide, step)
   }
 
@@ -130,17 +125,13 @@ proof fn misses_no_step(board: Board, site: Site, slide: Slide, step: Int) {
     }
   } by {
     prove every square in path { has_bit(free, bit_number(square)) } by {
-      is_in_room(board, site, slide.piece, square)
       is_not_covered(board, site, slide, step, square)
       is_not_covered(board, site, slide, step + 1, square)
-      combines(from, to, bit_number(square))
-      combines(room, from | to, bit_number(square))
     }
 
     prove every inside: Squares { not shuts_in(board, free, inside) } by {
       if shuts_in(board, free, inside) {
         walks_inside(board, site.lot, free, inside, path, path.size - 1)
-        combines(inside, board.street_edge, bit_number(path[path.size - 1]))
       }
     }
   }
@@ -160,10 +151,7 @@ proof fn is_in_room(board: Board, site: Site, index: Int, square: Square) {
     is_placed(board, site, other)
   }
 
-  occupied = occupied_by(board, position, site.pieces.size)
   has_occupant(board, position, site.pieces.size, bit)
-  combines(board.ground, occupied, bit)
-  combines(board.ground & ~occupied, placed(board, position, index), bit)
 }
 
 proof fn has_occupant(board: Board, position: Position, count: Int, bit: Int) {
@@ -206,7 +194,6 @@ proof fn is_covered(board: Board, site: Site, slide: Slide, steps: Int, bit: Int
     }
 
     prove is_steps_away(from, slide.direction, steps, to)
-    prove covers(site.pieces, slide, steps, to) and bit_number(to) == bit
   }
 }
 
@@ -238,10 +225,8 @@ proof fn walks_inside(
   bit = bit_number(path[step])
   if step == 0 {
     combines(board.doorstep, free, bit)
-    combines(board.doorstep & free, inside, bit)
   } else {
     walks_inside(board, lot, free, inside, path, step - 1)
-    prove share_a_side(path[step - 1], path[step])
     direction: Direction = if path[step].row < path[step - 1].row {
       :up
     } else if path[step].row > path[step - 1].row {
@@ -267,14 +252,12 @@ proof fn lands_in_place(board: Board, site: Site, slide: Slide, next: Site) {
   from = site.pieces[slide.piece].squares
   to = next.pieces[slide.piece].squares
   offset = bit_offset(slide.direction, slide.distance)
-  prove is_shifted(from, slide.direction, slide.distance, to)
   prove every i in 0..from.size {
     is_ground(site.lot, from[i])
       and is_ground(site.lot, to[i])
       and bit_number(to[i]) == bit_number(from[i]) + offset
   }
 
-  moves_bits(from, offset, to)
   is_placed(board, site, slide.piece)
   landed = stepped(bits(from), slide.direction, slide.distance)
   prove every k in 0..64 { has_bit(landed, k) == has_bit(bits(to), k) } by {

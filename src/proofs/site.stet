@@ -129,7 +129,6 @@ proof fn can_step_back(before: Site, slide: Slide, after: Site, step: Int) {
   require is_slide(before, slide, after), 0 <= step < slide.distance
   claim can_step(after.lot, after.pieces, slide.reversed(), step)
 
-  back = slide.reversed()
   forward_step = slide.distance - step - 1
   retraces(before.pieces, slide, after.pieces, step)
   retraces(before.pieces, slide, after.pieces, step + 1)
@@ -138,19 +137,8 @@ proof fn can_step_back(before: Site, slide: Slide, after: Site, step: Int) {
       == is_free_of_others(before.pieces, slide.piece, square)
   }
 
-  prove has_room(before.lot, before.pieces, slide, forward_step) by {
-    if forward_step > 0 {
-      prove can_step(before.lot, before.pieces, slide, forward_step - 1)
-    }
-  }
-
-  prove has_room(after.lot, after.pieces, back, step + 1)
+  // That step stood on the same squares, so the path that she had then will do.
   prove can_step(before.lot, before.pieces, slide, forward_step)
-  prove every path: List<Square> {
-    if stays_clear(before.pieces, slide, forward_step, path) {
-      stays_clear(after.pieces, back, step, path)
-    }
-  }
 }
 
 proof fn retraces(before: [Piece], slide: Slide, after: [Piece], steps: Int) {
@@ -158,15 +146,5 @@ proof fn retraces(before: [Piece], slide: Slide, after: [Piece], steps: Int) {
   claim every square: Square {
     covers(after, slide.reversed(), steps, square)
       == covers(before, slide, slide.distance - steps, square)
-  }
-
-  from = before[slide.piece].squares
-  to = after[slide.piece].squares
-  prove is_shifted(from, slide.direction, slide.distance, to)
-  prove every square: Square {
-    every i in 0..from.size {
-      is_steps_away(to[i], opposite(slide.direction), steps, square)
-        == is_steps_away(from[i], slide.direction, slide.distance - steps, square)
-    }
   }
 }

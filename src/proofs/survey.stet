@@ -1,4 +1,5 @@
-// What the search does, in terms of bits alone.
+// What the search does, in terms of bits alone. encoding.stet says what the bits stand for, and
+// rules.stet ties them to the real rules.
 part of search
 
 spec fn byte_at(word: u64, index: Int) -> Int {
