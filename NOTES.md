@@ -12,9 +12,11 @@
 2. A piece that is bolted down never moves again.
 3. Pieces keep their shapes, stay on the lot, and never share a square with each other or with the
    cottage.
-4. Every site that I'm dealt can be finished, and its par is the length of a sequence that does it.
+4. Every site that I'm dealt can be finished, and its par is the fewest slides that do it.
 5. A slide that breaks none of these rules is never refused, and one that's refused changes nothing.
 6. Following the hints finishes the site, and I'm only told that it's hopeless when it is.
+7. Undo gives me back exactly the site that I had before my last slide, unless that bolted a piece.
+8. A level and a number always give the same site.
 
 ## Other rules that a player would notice
 - `restart` is a new attempt at the same deal, so it's the only way to see a bolted piece loose again.

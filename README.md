@@ -48,18 +48,34 @@ A slide counts once, however far it goes. Par is the fewest slides that finish t
 - No slide or undo moves a bolted piece.
 - Pieces keep their shapes, stay on the lot, and never share a square with each other or the
   cottage, even partway through a slide.
-- A slide is allowed exactly when it breaks none of those rules. It moves that piece the whole
-  distance and moves nothing else, and one that's refused moves nothing.
-- A slide adds one to the count, an undo takes one off, and a refusal leaves it alone.
+- A player's slide is allowed exactly when it breaks none of those rules. It moves that piece the
+  whole distance and moves nothing else, and one that's refused changes nothing in the game.
+- Undo gives back exactly the site from before the last slide. It's refused only if there's no slide
+  to take back or that slide bolted a piece, and then changes nothing. It can't stop the program.
+- A slide adds one to the count and an undo takes one off. The site is always what the counted
+  slides make of the one that was dealt, so it keeps the lot and plan that were searched.
+
+**Proved** of the search (src/search.stet, src/deal.stet and src/game.stet):
+- No sequence of slides finishes a site in fewer than par, or in fewer than a hint says are left.
+- If the search calls a site hopeless, no sequence finishes it.
+- Every piece starts loose, and par is within its level's range.
 
 **Checked as it runs:** the solution to each deal, and the one behind each hint, is played through
-the proved rules before it's used. The program would stop if one didn't bolt down every piece.
+the rules before it's used, and the program would stop if it didn't bolt down every piece. That
+check is proved to pass exactly the sequences that the rules allow and that finish the site. So,
+unless the program stops there:
+- Every deal can be finished in par, and a hint is never offered on a hopeless site.
+- A hint is always allowed, and after it the next hint has fewer slides left.
 
 **Only tested:**
-- That par and the hints are the shortest, and that a site is called hopeless exactly when it is.
-  The search is compared with a plain one, from every reachable position of eleven small sites.
+- That the search never does stop the program. Its copy of the rules is proved to miss no slide, but
+  not to propose only lawful ones. It's compared with a plain search from every reachable position
+  of 3 drawn sites, 8 easy ones, 8 medium and 5 hard.
 - That dealing ends. It tries random plans until one suits, which took at most about half a second
   on the first 600 sites of each level.
-- That undo puts the piece back where it was.
-- Reading commands, the wording of replies, and the drawing. test/play.py follows the hints through
-  93 sites in the built program, and checks the rules again from the drawings alone.
+- That a level and a number always give the same site. test/same_sites.py pins 103 of each level.
+- That no one path stays clear all through a deal's solution.
+- All that lies between the game and the player: reading commands, choosing and wording replies
+  (such as when to warn that a site is hopeless), and the drawing. Two scripts play the built
+  program and check the rules again from its drawings. test/play.py follows the hints through 93
+  sites, and test/wander.py plays 30 at random, with refusals, undos and restarts.

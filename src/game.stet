@@ -1,8 +1,8 @@
 // One player's attempt at one deal.
 import ./deal { Deal, finishes }
 import ./site {
-  Site, Slide, has_same_plan, is_hopeless, takes_at_least, is_legal, is_outcome, is_slide,
-  is_solution, keeps_bolted_pieces, leads_to,
+  Site, Slide, has_same_plan, is_hopeless, is_legal, is_outcome, is_slide, is_solution,
+  keeps_bolted_pieces, leads_to, takes_at_least,
 }
 
 pub type Game { pub readonly deal: Deal, pub readonly site: Site, history: List<Slide> }

@@ -2,14 +2,15 @@
 // from the finished site.
 //
 // Dealing tries millions of slides, so this module has its own copy of the rules, on sets of bits.
-// It only proposes slides. Each is made by Site.slide, which has the last word.
+// That copy is proved to allow every slide that the real rules do, but not to allow no others. So
+// it only proposes slides. Each is made by Site.slide, which has the last word.
 part proofs/survey, proofs/encoding, proofs/rules
 
 import ./lot { Direction, Lot, Square, is_ground, leads_out, share_a_side }
 import ./site {
-  Piece, Site, Slide, can_go_back, is_hopeless, is_slide, is_solution, leads_to, takes_at_least,
-  can_step, covers, has_its_shape, has_room, has_same_plan, is_free_of_others, is_outcome,
-  is_shifted, is_steps_away, stays_clear,
+  Piece, Site, Slide, can_go_back, can_step, covers, has_its_shape, has_room, has_same_plan,
+  is_free_of_others, is_hopeless, is_outcome, is_shifted, is_slide, is_solution, is_steps_away,
+  leads_to, stays_clear, takes_at_least,
 }
 
 // A set of squares, with 8 bits to a row. The first row, the last row and the last column are never
