@@ -7,6 +7,21 @@ test "a slide with no distance goes one square" {
   expect parse("dd") == :slide(Slide { piece: 3, direction: :down, distance: 1 })
 }
 
+test parse {
+  "look"    => :look
+  ""        => :look
+  " \t"     => :look
+  "hint"    => :hint
+  "h"       => :hint
+  "undo"    => :undo
+  "U"       => :undo
+  "restart" => :restart
+  "help"    => :help
+  "?"       => :help
+  "Quit"    => :quit
+  "q"       => :quit
+}
+
 test "a distance is a whole number from 1 up" {
   distance = each("0", "-1", "1.5", "two", "1 2", "99999999999999999999")
   expect parse("a up {distance}") fails :bad_distance

@@ -20,6 +20,10 @@ test "it deals an easy site by default, and stops at the end of the input" with 
   })
 }
 
+test "with no number, it picks a site at random" with scenarios {
+  with_program(() => { expect run_command("").stdout != run_command("").stdout })
+}
+
 test "a bad option is refused" with scenarios {
   with_program(() => {
     expect run_command("--site 0")

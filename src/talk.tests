@@ -32,6 +32,15 @@ test "a refusal says why, and changes nothing" {
   expect say(edit game, ["look"]) == before
 }
 
+test "a line that isn't a command gets advice, and changes nothing" {
+  var game = first_site()
+  before = say(edit game, ["a down", "look"])
+  expect say(edit game, ["a north"]).starts_with("I don't know that command.")
+  expect say(edit game, ["a up 0"]).starts_with("Say how many squares to slide")
+  expect say(edit game, ["new tricky"]).starts_with("Choose easy, medium or hard")
+  expect say(edit game, ["look"]) == before
+}
+
 test "a delivered piece is bolted down" {
   var game = first_site()
   expect say(edit game, solution[..6]).ends_with("Bolted: 1 of 4\nYou bolt down stair unit C.")
