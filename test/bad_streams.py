@@ -15,4 +15,5 @@ folder = os.open(".", os.O_RDONLY)
 assert run(folder, subprocess.DEVNULL) == (1, "cottage: \"standard input\": it's a folder\n")
 
 with open("/dev/full", "wb") as full:
-    assert run(subprocess.DEVNULL, full) == (101, "The program couldn't write its standard output.\n")
+    outcome = run(subprocess.DEVNULL, full)
+assert outcome == (101, "The program couldn't write its standard output.\n")

@@ -28,17 +28,37 @@ def can_walk_out(site, blocked):
     return False
 
 
-def trail(site, plan, letter, direction, distance):
-    """Returns where the piece stands at first and after each step, or none if that breaks a rule."""
-    if is_bolted(site, plan, letter):
-        return None
-    dx, dy = STEPS[direction]
+def name(site, letter):
+    place = squares(site, letter)
+    width, depth = len({x for x, _ in place}), len({y for _, y in place})
+    if len(place) < width * depth:
+        return f"stair unit {letter}"
+    return f"beam {letter}" if 1 in (width, depth) else f"slab {letter}"
+
+
+def attempt(site, plan, letter, direction, distance):
+    """Returns where the piece stands at first and after each step, and each rule that stops it."""
     places = [squares(site, letter)]
+    if is_bolted(site, plan, letter):
+        return places, {"is bolted down for good"}
+    dx, dy = STEPS[direction]
     others = set().union(*pieces(site).values()) - places[0]
     for _ in range(distance):
         moved = {(x + dx, y + dy) for x, y in places[-1]}
-        has_room = moved <= set(site) - others - squares(site, "^")
-        if not has_room or not can_walk_out(site, others | places[-1] | moved):
-            return None
+        reasons = {f"would hit {name(site, site[square][1])}" for square in moved & others}
+        if moved - set(site):
+            reasons.add("would leave the lot")
+        if moved & squares(site, "^"):
+            reasons.add("would hit the cottage")
+        if not reasons and not can_walk_out(site, others | places[-1] | moved):
+            reasons.add("would cut the cottage off from the street")
+        if reasons:
+            return places, reasons
         places.append(moved)
-    return places
+    return places, set()
+
+
+def trail(site, plan, *slide):
+    """Returns those places, or none if the slide breaks a rule."""
+    places, reasons = attempt(site, plan, *slide)
+    return None if reasons else places

@@ -35,6 +35,23 @@ def panels(lines):
     ]
 
 
+def outlines(lines):
+    """Returns, for the site and the plan, the pairs of squares that have a line between them."""
+    site, _ = panels(lines)
+    top = next(i for i, line in enumerate(lines) if line.startswith("The site"))
+    width = max(site)[0] + 1
+    return [
+        {
+            ((x, y), (x + dx, y + dy))
+            for x, y in site
+            for dx, dy in [(1, 0), (0, 1)]
+            if (x + dx, y + dy) in site
+            and lines[top + 2 + 2 * y + dy][left + 4 * x + 2 + 2 * dx] in "│─∩"
+        }
+        for left in (0, 4 * width + 6)
+    ]
+
+
 def squares(panel, mark):
     return {square for square, tile in panel.items() if tile[1] == mark}
 

@@ -6,11 +6,18 @@ The proofs stop at Game, so this covers the code between it and the player.
 import collections
 import random
 
-from rules import STEPS, can_walk_out, is_bolted, pieces, trail
-from terminal import ask, deal, leave, panels, squares
+from rules import STEPS, attempt, can_walk_out, is_bolted, name, pieces, trail
+from terminal import ask, deal, leave, outlines, panels, squares
 
 HOPELESS = "A bolted piece is in the way"
 seen = collections.Counter()
+
+
+def borders(panel, marks):
+    """Returns the pairs of squares that a piece's or the cottage's edge runs between."""
+    owners = {square: tile[1] if tile[1] in marks else None for square, tile in panel.items()}
+    pairs = [((x, y), beyond) for x, y in panel for beyond in [(x + 1, y), (x, y + 1)]]
+    return {(a, b) for a, b in pairs if b in panel and owners[a] != owners[b]}
 
 
 class Player:
@@ -34,6 +41,9 @@ class Player:
         for letter, place in expected_pieces.items():
             assert squares(plan, letter.lower()) == squares(self.plan, letter.lower())
             assert {self.site[square][0] for square in place} == {"#" if letter in bolted else " "}
+            uncovered = squares(plan, letter.lower()).difference(*expected_pieces.values())
+            assert squares(self.site, letter.lower()) == uncovered, "a foundation is mismarked"
+        assert outlines(lines) == [borders(self.site, "^ABCDEFG"), borders(plan, "^abcdefg")]
         off_path = {square for square, tile in self.site.items() if tile[0] != "░"}
         assert can_walk_out(self.site, off_path), "the path that's drawn doesn't lead out"
         return reply
@@ -43,10 +53,12 @@ class Player:
 
     def slide(self, letter, direction, distance):
         before = pieces(self.site)
-        places = trail(self.site, self.plan, letter, direction, distance)
+        places, reasons = attempt(self.site, self.plan, letter, direction, distance)
         command = f"{letter} {direction} {distance}"
-        if not places:
-            assert self.send(command, before).startswith("No: "), command
+        piece = name(self.site, letter)
+        if reasons:
+            reply = self.send(command, before)
+            assert reply in [f"No: {piece} {reason}.\n" for reason in reasons], (command, reply)
             seen["refused"] += 1
             return
 
@@ -58,12 +70,12 @@ class Player:
             assert reply.startswith(f"That's {extra} over par." if extra else "That's par,"), reply
             seen["finished"] += 1
         elif not is_bolted(self.site, self.plan, letter):
-            assert reply.startswith("You slide") and reply.endswith(f" {command}.\n"), reply
+            assert reply == f"You slide {piece} {direction} {distance}.\n", reply
         elif reply.startswith(HOPELESS):
             self.is_hopeless = True
             seen["warned"] += 1
         else:
-            assert reply.startswith("You bolt down") and not self.is_hopeless, reply
+            assert reply == f"You bolt down {piece}.\n" and not self.is_hopeless, reply
             seen["bolted"] += 1
 
     def undo(self):
