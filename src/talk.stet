@@ -3,7 +3,7 @@ import ./command
 import ./deal { Deal, random_number }
 import ./drawing { draw, piece_letter }
 import ./game { Game }
-import ./site { Refusal, Site, Slide }
+import ./site { Refusal, Site, Slide, is_legal, is_slide, keeps_bolted_pieces }
 
 const help = """
   Slide each piece onto its foundation, which has the same letter in lower case.
@@ -34,6 +34,24 @@ pub fn welcome(game: Game) -> Text {
 
 // Returns the reply to a line, or none if the player has quit.
 pub fn respond(edit game: Game, line: Str) -> Text? {
+  // Whatever the player types, a bolted piece stays put, unless they ask for a fresh start.
+  claim command.parse(line) returns :restart | :new(_, _)
+    or keeps_bolted_pieces(old game.site.pieces, game.site.pieces)
+
+  // The slide that was read is the one that's judged and made.
+  claim if command.parse(line) returns :slide(slide) {
+    if is_legal(old game.site.lot, old game.site.pieces, slide) {
+      is_slide(old game.site, slide, game.site)
+        and game.slide_count() == (old game).slide_count() + 1
+    } else {
+      identical(game, old game)
+    }
+  }
+
+  // Asking for a hint, looking or mistyping never costs them anything.
+  claim command.parse(line) returns :slide(_) | :undo | :restart | :new(_, _)
+    or identical(game, old game)
+
   wanted = command.parse(line) catch mistake { return mistake.message }
   match wanted {
     :slide(slide) => play(edit game, slide)
