@@ -2,11 +2,11 @@
 // from the finished site.
 //
 // Dealing tries millions of slides, so this module has its own copy of the rules, on sets of bits.
-// That copy is proved to allow every slide that the real rules do, but not to allow no others. So
-// it only proposes slides. Each is made by Site.slide, which has the last word.
-part proofs/survey, proofs/encoding, proofs/rules
+// That copy is proved to allow just the slides that the real rules do, except that it lets a bolted
+// piece move.
+part proofs/survey, proofs/encoding, proofs/rules, proofs/lawful
 
-import ./lot { Direction, Lot, Square, is_ground, leads_out, share_a_side }
+import ./lot { Direction, Lot, Square, is_ground, leads_out, share_a_side, starts_at_door }
 import ./site {
   Piece, Site, Slide, can_go_back, can_step, covers, has_its_shape, has_room, has_same_plan,
   is_free_of_others, is_hopeless, is_outcome, is_shifted, is_slide, is_solution, is_steps_away,
@@ -143,7 +143,9 @@ fn Board.of(site: Site) -> Board {
   row = (u64(1) << lot.width) - 1
   var ground: Squares = 0
   for index in 1..lot.depth + 1 {
-    invariant every bit in 8..8 * index { bit % 8 >= lot.width or has_bit(ground, bit) }
+    invariant every bit in 0..64 {
+      has_bit(ground, bit) == (8 <= bit < 8 * index and bit % 8 < lot.width)
+    }
 
     ground |= row << (index * row_bits)
   }
@@ -192,6 +194,8 @@ fn Board.moves(self, position: Position) -> List<Move> {
     if allows(self, position, slide) { result.has((slide, after(self, position, slide))) }
   }
 
+  claim are_allowed(self, position, result)
+
   var occupied: Squares = 0, moves = List<Move>()
   moves.reserve(32)
   for piece in 0..@shapes.size {
@@ -202,6 +206,7 @@ fn Board.moves(self, position: Position) -> List<Move> {
 
   for piece in 0..@shapes.size {
     invariant every earlier in 0..piece { has_piece_moves(self, position, earlier, moves) }
+    invariant are_allowed(self, position, moves)
 
     start = @squares(position, piece)
     room = (@ground & ~occupied) | start
@@ -232,12 +237,16 @@ inline fn Board.add_moves(
   edit moves: List<Move>,
 ) {
   proved require start == placed(self, position, piece) and room == room_for(self, position, piece)
+  proved require piece < @shapes.size and are_allowed(self, position, moves)
+  claim are_allowed(self, position, moves)
   claim every move in old moves { moves.has(move) }
   claim has_moves(self, position, piece, direction, moves)
 
   var from = start, distance = 1
   loop {
     invariant distance >= 1 and from == stepped(start, direction, distance - 1)
+    invariant every step in 0..distance - 1 { allows_step(self, position, piece, direction, step) }
+    invariant are_allowed(self, position, moves)
     invariant every slide: Slide {
       if slide.piece == piece and slide.direction == direction and slide.distance < distance {
         moves.has((slide, after(self, position, slide)))
@@ -257,14 +266,19 @@ inline fn Board.add_moves(
 }
 
 fn Board.has_way_out(self, free: Squares) -> Bool {
-  claim result or is_cut_off(self, free)
+  claim result == not is_cut_off(self, free)
 
   var reached = @doorstep & free
   while reached & @street_edge == 0 {
     invariant @doorstep & free & ~reached == 0
+    invariant every inside: Squares {
+      if shuts_in(self, free, inside) { reached & ~inside == 0 }
+    }
 
     var grown = reached
     for direction in Direction.all { grown |= shifted(reached, direction) & free }
+    prove grown == spread(reached, free)
+    proof spreads_inside(self, free, reached)
     if grown == reached {
       prove shuts_in(self, free, reached)
       return false

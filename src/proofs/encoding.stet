@@ -45,14 +45,15 @@ spec fn fits_a_board(site: Site) -> Bool {
   }
 }
 
-// A board with too much ground or street would only propose slides that Site.slide refuses, so this
-// just says that none is missing.
+spec fn is_lot_bit(lot: Lot, bit: Int) -> Bool {
+  8 <= bit < 8 * (lot.depth + 1) and bit % 8 < lot.width
+}
+
 spec fn describes_lot(board: Board, lot: Lot) -> Bool {
-  has_bit(board.doorstep, bit_number(lot.cottage) + 8) and every square: Square {
-    if is_ground(lot, square) {
-      has_bit(board.ground, bit_number(square))
-        and (square.row != lot.depth - 1 or has_bit(board.street_edge, bit_number(square)))
-    }
+  every bit in 0..64 {
+    has_bit(board.ground, bit) == (is_lot_bit(lot, bit) and bit != bit_number(lot.cottage))
+      and has_bit(board.doorstep, bit) == (bit == bit_number(lot.cottage) + 8)
+      and has_bit(board.street_edge, bit) == (is_lot_bit(lot, bit) and bit >= 8 * lot.depth)
   }
 }
 

@@ -54,11 +54,84 @@ spec fn room_for(board: Board, position: Position, piece: Int) -> Squares {
 spec fn shuts_in(board: Board, free: Squares, inside: Squares) -> Bool {
   board.doorstep & free & ~inside == 0
     and inside & board.street_edge == 0
-    and every direction: Direction { one_step(inside, direction) & free & ~inside == 0 }
+    and is_closed(inside, free)
+}
+
+spec fn is_closed(inside: Squares, free: Squares) -> Bool {
+  every direction: Direction { one_step(inside, direction) & free & ~inside == 0 }
 }
 
 spec fn is_cut_off(board: Board, free: Squares) -> Bool {
   any inside: Squares { shuts_in(board, free, inside) }
+}
+
+// These squares, and the free ones that are a step from them.
+spec fn spread(squares: Squares, free: Squares) -> Squares {
+  vertical = one_step(squares, :up) | one_step(squares, :down)
+  squares | ((vertical | one_step(squares, :left) | one_step(squares, :right)) & free)
+}
+
+// Spreading never leaves the squares that shut her in, and only stops once it has no way on.
+proof fn spreads_inside(board: Board, free: Squares, reached: Squares) {
+  claim every inside: Squares {
+    if shuts_in(board, free, inside) and reached & ~inside == 0 {
+      spread(reached, free) & ~inside == 0
+    }
+  } by {
+    stops_spreading(inside, free)
+    spreads_no_further(reached, inside, free)
+  }
+
+  claim if spread(reached, free) == reached { is_closed(reached, free) } by {
+    stops_spreading(reached, free)
+  }
+}
+
+proof fn stops_spreading(squares: Squares, free: Squares) {
+  claim is_closed(squares, free) == (spread(squares, free) == squares)
+
+  up = one_step(squares, :up) & free & ~squares
+  down = one_step(squares, :down) & free & ~squares
+  left = one_step(squares, :left) & free & ~squares
+  right = one_step(squares, :right) & free & ~squares
+  prove is_closed(squares, free) == (up == 0 and down == 0 and left == 0 and right == 0)
+  prove (spread(squares, free) == squares)
+    == (up == 0 and down == 0 and left == 0 and right == 0) by bits
+}
+
+proof fn spreads_no_further(part: Squares, whole: Squares, free: Squares) {
+  require part & ~whole == 0
+  claim spread(part, free) & ~spread(whole, free) == 0
+
+  prove every bit in 0..64 {
+    if has_bit(part, bit) { has_bit(whole, bit) }
+  } by {
+    combines(part, whole, bit)
+  }
+
+  prove every bit in 0..64 {
+    if has_bit(spread(part, free), bit) { has_bit(spread(whole, free), bit) }
+  } by {
+    spreads_bit(part, free, bit)
+    spreads_bit(whole, free, bit)
+  }
+
+  is_subset(spread(part, free), spread(whole, free))
+}
+
+proof fn spreads_bit(set: Squares, free: Squares, bit: Int) {
+  claim has_bit(spread(set, free), bit)
+    == (has_bit(set, bit)
+      or has_bit(free, bit)
+        and (has_bit(set, bit - 8)
+          or has_bit(set, bit + 8)
+          or has_bit(set, bit - 1)
+          or has_bit(set, bit + 1)))
+
+  steps_bit(set, :up, bit)
+  steps_bit(set, :down, bit)
+  steps_bit(set, :left, bit)
+  steps_bit(set, :right, bit)
 }
 
 // The first step is number 0.
@@ -104,6 +177,12 @@ spec fn has_moves(
 
 spec fn has_piece_moves(board: Board, position: Position, piece: Int, moves: [Move]) -> Bool {
   every direction: Direction { has_moves(board, position, piece, direction, moves) }
+}
+
+spec fn are_allowed(board: Board, position: Position, moves: [Move]) -> Bool {
+  every move in moves {
+    allows(board, position, move.0) and move.1 == after(board, position, move.0)
+  }
 }
 
 // Each position that's one slide before this one has been found, and takes at most one slide more.
