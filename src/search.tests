@@ -126,3 +126,16 @@ test "a survey gives up past its limit" {
   expect Survey.of(site, 4) is not none
   expect Survey.of(site, 3) is none
 }
+
+test "a plan that breaks a rule has no survey" {
+  site = sketch(["A.^ A.^", "B.. .B.", "... ..."])
+  on_cottage = Square { column: 2, row: 0 }
+  on_doorstep = Square { column: 2, row: 1 }
+  on_another = site.pieces[1].foundation[0]
+  in_street = Square { column: 0, row: 3 }
+
+  var pieces = copy site.pieces
+  pieces[0].foundation = [each(on_cottage, on_doorstep, on_another, in_street)]
+  odd = Site.new(site.lot, pieces) else panic("the pieces break no rule where they stand")
+  expect Survey.of(odd, 100).map(survey => survey.solve(odd)) is none
+}
