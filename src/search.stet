@@ -4,13 +4,13 @@
 // Dealing tries millions of slides, so this module has its own copy of the rules, on sets of bits.
 // That copy is proved to allow just the slides that the real rules do, except that it lets a bolted
 // piece move.
-part proofs/survey, proofs/encoding, proofs/rules, proofs/lawful
+part proofs/survey, proofs/encoding, proofs/rules, proofs/lawful, proofs/way_back
 
 import ./lot { Direction, Lot, Square, is_ground, leads_out, share_a_side, starts_at_door }
 import ./site {
-  Piece, Site, Slide, can_go_back, can_step, covers, has_its_shape, has_room, has_same_plan,
-  is_free_of_others, is_hopeless, is_outcome, is_shifted, is_slide, is_solution, is_steps_away,
-  leads_to, stays_clear, takes_at_least,
+  Piece, Site, Slide, can_go_back, can_step, covers, has_its_shape, has_outcome, has_room,
+  has_same_plan, is_free_of_others, is_hopeless, is_move, is_outcome, is_shifted, is_slide,
+  is_solution, is_steps_away, leads_to, stays_clear, steps_from, takes_at_least,
 }
 
 // A set of squares, with 8 bits to a row. The first row, the last row and the last column are never
@@ -44,6 +44,7 @@ pub type Survey {
   claim describes(@board, @surveyed)
   claim @slides_left.get(@board.finished) == 0
   claim every position, left in @slides_left { is_explored(@board, @slides_left, position, left) }
+  claim is_sound(@board, @surveyed, @slides_left)
 
 // Surveys the site's plan, wherever its pieces stand now. Returns none if the plan can be finished
 // from more than `max_positions` positions.
@@ -65,6 +66,9 @@ pub fn Survey.of(site: Site, max_positions: Size) -> Survey? {
         and (is_explored(board, slides_left, known, left) or left == count and frontier.has(known))
     }
 
+    invariant is_sound(board, site, slides_left)
+    invariant every position in frontier { slides_left.get(position) == count }
+
     count += 1
     var further = List<Position>()
     for at, position in frontier {
@@ -76,9 +80,14 @@ pub fn Survey.of(site: Site, max_positions: Size) -> Survey? {
             or left == count and further.has(known))
       }
 
+      invariant is_sound(board, site, slides_left)
+      invariant every known in frontier { slides_left.get(known) == count - 1 }
+      invariant every known in further { slides_left.get(known) == count }
+
       spec known_before = slides_left
       board.explore(position, count, edit slides_left, edit further)
       proof stays_explored(board, known_before, slides_left)
+      proof stays_sound(board, site, position, count, known_before, slides_left)
       prove every known in frontier[at..] { known == position or frontier[at + 1..].has(known) }
       if slides_left.size > max_positions { return none }
     }
@@ -93,23 +102,27 @@ pub fn Survey.of(site: Site, max_positions: Size) -> Survey? {
 pub fn Survey.solve(self, site: Site) -> List<Slide>? {
   proved require has_same_plan(site, @surveyed)
   claim if result is some(slides) { takes_at_least(site, slides.size) } else { is_hopeless(site) }
+  claim if result is some(slides) { is_solution(site, slides) }
 
   proof bounds_solutions(self, site)
   var position = position_of(site.pieces.map(piece => set_of(piece.squares)))
   count = try @slides_left.get(position)
   var slides = List<Slide>()
   for left in reverse 0..count {
-    invariant slides.size + left == count
+    invariant slides.size + left == count and @slides_left.get(position) == left
+    invariant leads_to_position(site, slides, position)
 
     moves = @board.moves(position)
     (slide, next) = moves.first_where(((slide, next)) => {
       not @board.is_bolted(position, slide.piece) and @slides_left.get(next) == left
     }) else panic("the survey reached this position from a nearer one")
 
+    proof plays_on(self, site, slides, position, slide)
     slides.push(slide)
     position = next
   }
 
+  proof ends_finished(self, site, slides)
   slides
 }
 
@@ -171,10 +184,14 @@ fn Board.explore(
   proved require every _, left in slides_left { left <= count }
   claim is_explored(self, slides_left, position, count - 1)
   claim only_adds(old slides_left, old found, count, slides_left, found)
+  claim only_adds_earlier(self, position, old slides_left, slides_left)
+  claim every known in found { (old found).has(known) or slides_left.get(known) == count }
 
   moves = @moves(position)
   for at, (slide, earlier) in moves {
     invariant only_adds(old slides_left, old found, count, slides_left, found)
+    invariant only_adds_earlier(self, position, old slides_left, slides_left)
+    invariant every known in found { (old found).has(known) or slides_left.get(known) == count }
     invariant every move in moves[..at] {
       is_home(self, move.1, move.0.piece) or slides_left.has(move.1)
     }

@@ -2,14 +2,6 @@
 part of search
 
 // Like the search, this leaves out the rule that a bolted piece can't move.
-pub proof fn proposes_no_bad_slide(survey: Survey, site: Site, slide: Slide) {
-  require has_same_plan(site, survey.surveyed), allows(survey.board, position_for(site), slide)
-  claim every step in 0..slide.distance { can_step(site.lot, site.pieces, slide, step) }
-
-  describes_same_plan(survey.board, survey.surveyed, site)
-  allows_no_bad_slide(survey.board, site, slide, slide.distance)
-}
-
 proof fn allows_no_bad_slide(board: Board, site: Site, slide: Slide, steps: Int) {
   require describes(board, site), allows(board, position_for(site), slide)
   require 0 <= steps <= slide.distance
@@ -101,18 +93,6 @@ proof fn is_near_lot(site: Site, slide: Slide, step: Int, square: Square) {
     before = steps_from(from, slide.direction, step)
     prove covers(site.pieces, slide, step, before)
     prove is_ground(site.lot, before)
-  }
-}
-
-spec fn steps_from(from: Square, direction: Direction, steps: Int) -> Square {
-  require 0 <= from.column < 8, 0 <= from.row < 8, 0 <= steps <= 8
-  claim is_steps_away(from, direction, steps, result)
-
-  match direction {
-    :up => Square { ..from, row: from.row - steps }
-    :down => Square { ..from, row: from.row + steps }
-    :left => Square { ..from, column: from.column - steps }
-    :right => Square { ..from, column: from.column + steps }
   }
 }
 

@@ -56,7 +56,8 @@ proof fn traces_back(survey: Survey, start: Site, slides: [Slide], end: Site, co
       }
     } by {
       can_go_back(before, last, end)
-      misses_no_slide(survey, end, last.reversed(), before)
+      describes_same_plan(survey.board, survey.surveyed, end)
+      misses_no_slide(survey.board, end, last.reversed(), before)
       describes_same_plan(survey.board, survey.surveyed, before)
       is_placed(survey.board, before, last.piece)
       prove is_within(survey, before, count + 1)
@@ -66,15 +67,11 @@ proof fn traces_back(survey: Survey, start: Site, slides: [Slide], end: Site, co
 }
 
 // Like the search, this leaves out the rule that a bolted piece can't move.
-proof fn misses_no_slide(survey: Survey, site: Site, slide: Slide, next: Site) {
-  require has_same_plan(site, survey.surveyed), next.lot == site.lot
-  require slide.piece < site.pieces.size, is_outcome(site.pieces, slide, next.pieces)
-  require every step in 0..slide.distance { can_step(site.lot, site.pieces, slide, step) }
-  claim allows(survey.board, position_for(site), slide)
-  claim after(survey.board, position_for(site), slide) == position_for(next)
+proof fn misses_no_slide(board: Board, site: Site, slide: Slide, next: Site) {
+  require describes(board, site), is_move(site, slide, next)
+  claim allows(board, position_for(site), slide)
+  claim after(board, position_for(site), slide) == position_for(next)
 
-  board = survey.board
-  describes_same_plan(board, survey.surveyed, site)
   from = site.pieces[slide.piece].squares
   to = next.pieces[slide.piece].squares
   prove is_shifted(from, slide.direction, slide.distance, to)
@@ -186,14 +183,7 @@ proof fn is_covered(board: Board, site: Site, slide: Slide, steps: Int, bit: Int
     }
   } by {
     prove is_ground(site.lot, from)
-    to = match slide.direction {
-      :up => Square { ..from, row: from.row - steps }
-      :down => Square { ..from, row: from.row + steps }
-      :left => Square { ..from, column: from.column - steps }
-      :right => Square { ..from, column: from.column + steps }
-    }
-
-    prove is_steps_away(from, slide.direction, steps, to)
+    prove is_steps_away(from, slide.direction, steps, steps_from(from, slide.direction, steps))
   }
 }
 

@@ -114,9 +114,50 @@ pub proof fn can_be_undone(now: Site, slide: Slide) {
   }
 }
 
+// The slide turns the one site into the other, and breaks no rule but perhaps that of the bolts.
+pub spec fn is_move(before: Site, slide: Slide, after: Site) -> Bool {
+  after.lot == before.lot
+    and slide.piece < before.pieces.size
+    and (every step in 0..slide.distance { can_step(before.lot, before.pieces, slide, step) })
+    and is_outcome(before.pieces, slide, after.pieces)
+}
+
+// If each of a slide's steps is allowed, there's a site that it leads to.
+pub proof fn has_outcome(before: Site, slide: Slide) {
+  require slide.piece < before.pieces.size, slide.distance <= 7
+  require every step in 0..slide.distance { can_step(before.lot, before.pieces, slide, step) }
+  claim any after: Site { is_move(before, slide, after) }
+
+  piece = before.pieces[slide.piece]
+  squares = piece.squares.map(square => steps_from(square, slide.direction, slide.distance))
+  prove is_shifted(piece.squares, slide.direction, slide.distance, squares)
+  prove can_step(before.lot, before.pieces, slide, slide.distance - 1)
+  prove every square in squares { covers(before.pieces, slide, slide.distance, square) }
+  pieces = before.pieces.with_item_at(slide.piece, Piece { ..piece, squares })
+  prove is_outcome(before.pieces, slide, pieces)
+  prove is_move(before, slide, Site { lot: before.lot, pieces })
+}
+
+// Proofs only ask this of a square that's on a lot, and a slide that would fit there.
+pub spec fn steps_from(from: Square, direction: Direction, steps: Int) -> Square {
+  claim if is_small(from, steps) { is_steps_away(from, direction, steps, result) }
+
+  if not is_small(from, steps) { return from }
+  match direction {
+    :up => Square { ..from, row: from.row - steps }
+    :down => Square { ..from, row: from.row + steps }
+    :left => Square { ..from, column: from.column - steps }
+    :right => Square { ..from, column: from.column + steps }
+  }
+}
+
+spec fn is_small(from: Square, steps: Int) -> Bool {
+  0 <= from.column < 8 and 0 <= from.row < 8 and 0 <= steps < 8
+}
+
 // A piece can go back the way that it came, and only its bolts would stop it.
 pub proof fn can_go_back(before: Site, slide: Slide, after: Site) {
-  require is_slide(before, slide, after)
+  require is_move(before, slide, after)
   claim is_outcome(after.pieces, slide.reversed(), before.pieces)
   claim every step in 0..slide.distance {
     can_step(after.lot, after.pieces, slide.reversed(), step)
@@ -126,7 +167,7 @@ pub proof fn can_go_back(before: Site, slide: Slide, after: Site) {
 }
 
 proof fn can_step_back(before: Site, slide: Slide, after: Site, step: Int) {
-  require is_slide(before, slide, after), 0 <= step < slide.distance
+  require is_move(before, slide, after), 0 <= step < slide.distance
   claim can_step(after.lot, after.pieces, slide.reversed(), step)
 
   forward_step = slide.distance - step - 1
