@@ -46,17 +46,18 @@ pub type Survey {
   claim every position, left in @slides_left { is_explored(@board, @slides_left, position, left) }
   claim is_sound(@board, @surveyed, @slides_left)
 
-// Surveys the site's plan, wherever its pieces stand now. Returns none if the plan can be finished
-// from more than `max_positions` positions.
+// Surveys the site's plan, wherever its pieces stand now. Returns none if the finished site would
+// break a rule, or can be reached from more than `max_positions` positions.
 pub fn Survey.of(site: Site, max_positions: Size) -> Survey? {
   require site.pieces.size <= max_pieces
-  require site.pieces.all(piece => {
-    not piece.foundation.is_empty() and piece.foundation.all(square => site.lot.contains(square))
-  })
-
+  require site.pieces.all(piece => not piece.foundation.is_empty())
   claim if result is some(survey) { survey.surveyed == site }
 
-  board = Board.of(site)
+  at_home = site.pieces.map(piece => Piece { ..piece, squares: piece.foundation })
+  finished = try Site.new(site.lot, at_home)
+  board = Board.of(finished)
+  proof describes_same_plan(board, finished, site)
+  proof starts_real(board, finished, site)
   var slides_left: Map<Position, Size> = Map.of_pairs([(board.finished, 0)])
   var frontier: List<Position> = [board.finished], count: Size = 0
   while not frontier.is_empty() {

@@ -137,5 +137,5 @@ test "a plan that breaks a rule has no survey" {
   var pieces = copy site.pieces
   pieces[0].foundation = [each(on_cottage, on_doorstep, on_another, in_street)]
   odd = Site.new(site.lot, pieces) else panic("the pieces break no rule where they stand")
-  expect Survey.of(odd, 100).map(survey => survey.solve(odd)) is none
+  expect Survey.of(odd, 100) is none
 }

@@ -45,6 +45,16 @@ spec fn only_adds_earlier(
   }
 }
 
+proof fn starts_real(board: Board, finished: Site, plan: Site) {
+  require describes(board, finished), has_same_plan(finished, plan)
+  require every piece in finished.pieces { piece.squares == piece.foundation }
+  claim is_real(plan, board.finished)
+
+  prove finished.pieces.map(piece => bits(piece.squares))
+    == finished.pieces.map(piece => bits(piece.foundation))
+  prove position_for(finished) == board.finished
+}
+
 proof fn stays_sound(
   board: Board,
   plan: Site,
