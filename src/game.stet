@@ -81,6 +81,7 @@ pub fn Game.restart(edit self) {
 
 // Returns a shortest sequence that finishes the site from here, or none if it's hopeless.
 pub fn Game.solve(self) -> List<Slide>? {
+  claim never panics
   claim if result is some(slides) {
     is_solution(@site, slides) and takes_at_least(@site, slides.size)
   }

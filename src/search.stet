@@ -4,7 +4,7 @@
 // Dealing tries millions of slides, so this module has its own copy of the rules, on sets of bits.
 // That copy is proved to allow just the slides that the real rules do, except that it lets a bolted
 // piece move.
-part proofs/survey, proofs/encoding, proofs/rules, proofs/lawful, proofs/way_back
+part proofs/survey, proofs/encoding, proofs/rules, proofs/lawful, proofs/way_back, proofs/fence
 
 import ./lot { Direction, Lot, Square, is_ground, leads_out, share_a_side, starts_at_door }
 import ./site {
@@ -18,6 +18,7 @@ import ./site {
 type Squares = u64
 
 const row_bits = 8
+const fence: Squares = 0xff80_8080_8080_80ff
 
 // A byte for each piece, which holds the bit number of its first square.
 type Position = u64
@@ -86,6 +87,7 @@ pub fn Survey.of(site: Site, max_positions: Size) -> Survey? {
       invariant every known in further { slides_left.get(known) == count }
 
       spec known_before = slides_left
+      proof stays_inside_fence(board, site, position)
       board.explore(position, count, edit slides_left, edit further)
       proof stays_explored(board, known_before, slides_left)
       proof stays_sound(board, site, position, count, known_before, slides_left)
@@ -102,18 +104,27 @@ pub fn Survey.of(site: Site, max_positions: Size) -> Survey? {
 // Returns a shortest sequence that bolts down every piece, or none if there isn't one.
 pub fn Survey.solve(self, site: Site) -> List<Slide>? {
   proved require has_same_plan(site, @surveyed)
+  claim never panics
   claim if result is some(slides) { takes_at_least(site, slides.size) } else { is_hopeless(site) }
   claim if result is some(slides) { is_solution(site, slides) }
 
   proof bounds_solutions(self, site)
   var position = position_of(site.pieces.map(piece => set_of(piece.squares)))
+  prove position == position_for(site)
   count = try @slides_left.get(position)
   var slides = List<Slide>()
+  prove leads_to(site, slides, site)
   for left in reverse 0..count {
     invariant slides.size + left == count and @slides_left.get(position) == left
     invariant leads_to_position(site, slides, position)
 
+    proof stays_inside_fence(@board, @surveyed, position)
     moves = @board.moves(position)
+    prove can_get_to(@board, @slides_left, position, left)
+    prove any move in moves {
+      not is_home(@board, position, move.0.piece) and @slides_left.get(move.1) == left
+    }
+
     (slide, next) = moves.first_where(((slide, next)) => {
       not @board.is_bolted(position, slide.piece) and @slides_left.get(next) == left
     }) else panic("the survey reached this position from a nearer one")
@@ -182,6 +193,8 @@ fn Board.explore(
   edit slides_left: Map<Position, Size>,
   edit found: List<Position>,
 ) {
+  proved require is_inside_fence(self, position)
+  claim never panics
   proved require every _, left in slides_left { left <= count }
   claim is_explored(self, slides_left, position, count - 1)
   claim only_adds(old slides_left, old found, count, slides_left, found)
@@ -208,6 +221,8 @@ fn Board.explore(
 // Returns each slide that there's room for and that leaves her a way out. That includes the slides
 // of bolted pieces, which the backward search has to lift.
 fn Board.moves(self, position: Position) -> List<Move> {
+  proved require is_inside_fence(self, position)
+  claim never panics
   claim every slide: Slide {
     if allows(self, position, slide) { result.has((slide, after(self, position, slide))) }
   }
@@ -228,6 +243,8 @@ fn Board.moves(self, position: Position) -> List<Move> {
 
     start = @squares(position, piece)
     room = (@ground & ~occupied) | start
+    prove start != 0 and start & fence == 0
+    proof has_room_inside_fence(@ground, occupied, start)
 
     // Written out, so that each is compiled for its own direction.
     @add_moves(position, piece, :up, start, room, edit moves)
@@ -256,6 +273,8 @@ inline fn Board.add_moves(
 ) {
   proved require start == placed(self, position, piece) and room == room_for(self, position, piece)
   proved require piece < @shapes.size and are_allowed(self, position, moves)
+  proved require start != 0 and start & fence == 0 and room & fence == 0 and piece < max_pieces
+  claim never panics
   claim are_allowed(self, position, moves)
   claim every move in old moves { moves.has(move) }
   claim has_moves(self, position, piece, direction, moves)
@@ -265,18 +284,21 @@ inline fn Board.add_moves(
     invariant distance >= 1 and from == stepped(start, direction, distance - 1)
     invariant every step in 0..distance - 1 { allows_step(self, position, piece, direction, step) }
     invariant are_allowed(self, position, moves)
+    invariant from != 0 and from & fence == 0
     invariant every slide: Slide {
       if slide.piece == piece and slide.direction == direction and slide.distance < distance {
         moves.has((slide, after(self, position, slide)))
       }
     }
 
+    proof leaves_the_board(start, direction, distance - 1)
     to = shifted(from, direction)
     if to & ~room != 0 or not @has_way_out(room & ~(from | to)) {
       prove not allows_step(self, position, piece, direction, distance - 1)
       break
     }
 
+    proof keeps_inside_fence(from, direction, room)
     moves.push((Slide { piece, direction, distance }, with_piece(position, piece, to)))
     from = to
     distance += 1
@@ -284,11 +306,13 @@ inline fn Board.add_moves(
 }
 
 fn Board.has_way_out(self, free: Squares) -> Bool {
+  proved require free & fence == 0
+  claim never panics
   claim result == not is_cut_off(self, free)
 
   var reached = @doorstep & free
   while reached & @street_edge == 0 {
-    invariant @doorstep & free & ~reached == 0
+    invariant @doorstep & free & ~reached == 0 and reached & ~free == 0
     invariant every inside: Squares {
       if shuts_in(self, free, inside) { reached & ~inside == 0 }
     }
@@ -309,34 +333,46 @@ fn Board.has_way_out(self, free: Squares) -> Bool {
 }
 
 fn Board.squares(self, position: Position, piece: Size) -> Squares {
+  proved require is_inside_fence(self, position) and piece < @shapes.size
+  claim never panics
   claim result == placed(self, position, piece)
 
   @shapes[piece] << first_bit(position, piece)
 }
 
 fn Board.is_bolted(self, position: Position, piece: Size) -> Bool {
+  proved require piece < max_pieces
+  claim never panics
   claim result == is_home(self, position, piece)
 
   first_bit(position, piece) == first_bit(@finished, piece)
 }
 
 fn Board.is_all_loose(self, position: Position) -> Bool {
+  proved require @shapes.size <= max_pieces
+
   every piece in 0..@shapes.size { not @is_bolted(position, piece) }
 }
 
 fn first_bit(position: Position, piece: Size) -> Int {
+  proved require piece < max_pieces
+  claim never panics
   claim result == byte_at(position, piece)
 
   Int((position >> (8 * piece)) & 0xff)
 }
 
 fn with_piece(position: Position, piece: Size, squares: Squares) -> Position {
+  proved require piece < max_pieces
+  claim never panics
   claim result == with_byte(position, piece, squares.trailing_zeros())
 
   (position & ~(u64(0xff) << (8 * piece))) | (u64(squares.trailing_zeros()) << (8 * piece))
 }
 
 fn position_of(pieces: [Squares]) -> Position {
+  proved require pieces.size <= max_pieces
+  claim never panics
   claim result == packed(pieces)
 
   var position: Position = 0
@@ -346,6 +382,8 @@ fn position_of(pieces: [Squares]) -> Position {
 }
 
 fn set_of(squares: [Square]) -> Squares {
+  proved require every square in squares { 0 <= square.column < 7 and 0 <= square.row < 6 }
+  claim never panics
   claim result == bits(squares)
 
   var set: Squares = 0
@@ -363,6 +401,8 @@ fn bit_of(square: Square) -> Int { (square.row + 1) * row_bits + square.column }
 fn square_at(bit: Int) -> Square { Square { column: bit % row_bits, row: bit / row_bits - 1 } }
 
 inline fn shifted(squares: Squares, direction: Direction) -> Squares {
+  proved require squares & fence == 0
+  claim never panics
   claim result == one_step(squares, direction)
 
   match direction {

@@ -71,6 +71,7 @@ proof fn is_placed(board: Board, site: Site, index: Int) {
 
   spec piece = site.pieces[index]
   claim placed(board, position_for(site), index) == bits(piece.squares)
+  claim bits(piece.squares) != 0 and shape_of(bits(piece.squares)) == board.shapes[index]
   claim is_home(board, position_for(site), index) == (piece.squares == piece.foundation)
 
   prove has_its_shape(piece)
@@ -111,10 +112,16 @@ proof fn moves_bits(from: [Square], offset: Int, to: [Square]) {
 proof fn keeps_shape(from: Squares, offset: Int, to: Squares) {
   require from != 0, is_offset(from, offset, to)
   claim to != 0 and to.trailing_zeros() == from.trailing_zeros() + offset
-  claim shape_of(from) <<% to.trailing_zeros() == to
+  claim shape_of(from) <<% to.trailing_zeros() == to and shape_of(to) == shape_of(from)
 
   finds_first_bit(from)
   same_bits(shape_of(from) <<% to.trailing_zeros(), to)
+  prove every k in 0..64 { has_bit(shape_of(to), k) == has_bit(shape_of(from), k) } by {
+    shifts_down(to, to.trailing_zeros(), k)
+    shifts_down(from, from.trailing_zeros(), k)
+  }
+
+  same_bits(shape_of(to), shape_of(from))
 }
 
 proof fn finds_first_bit(set: u64) {
