@@ -19,7 +19,7 @@ pub type SiteNumber = Int where it >= 1
 // A plan with more positions than this is passed over, which keeps dealing quick.
 const max_positions = 20_000
 
-data Shape { kind: Kind, squares: List<Square> }
+data Shape { kind: Kind, squares: List<Square> } where not squares.is_empty()
 
 // Each is equally likely, so the slab is here twice.
 const shapes: List<Shape> = [
@@ -54,6 +54,9 @@ pub fn random_number() -> SiteNumber { 1 + Random.below(99_999) }
 
 // Tries one plan after another until one makes a good puzzle.
 pub fn Deal.new(level: Level, number: SiteNumber) -> Deal {
+  // So the search and the rules always agree. These four only lay out a plan and judge its
+  // interest.
+  claim never panics except [random_plan, Shape.places, moves_footpath, Square.moved]
   claim result.level == level and result.number == number
 
   var rng = random.stream(number, Int(level))
@@ -118,6 +121,10 @@ fn moves_footpath(start: Site, slides: [Slide]) -> Bool {
 
 // Returns a finished site, or none if a piece has nowhere to go.
 fn random_plan(level: Level, edit rng: Rng) -> Site? {
+  claim if result is some(plan) {
+    every piece in plan.pieces { piece.foundation.size > 0 }
+  }
+
   cottage = Square { column: rng.between(1, level.width - 2), row: rng.between(0, 1) }
   lot = Lot { width: level.width, depth: level.depth, cottage }
   var pieces = List<Piece>(), taken: List<Square> = [cottage]
@@ -147,6 +154,8 @@ fn Shape.new(kind: Kind, picture: Str) -> Shape {
 
 // Returns each set of free squares that the shape fits on.
 fn Shape.places(self, lot: Lot, taken: [Square]) -> List<List<Square>> {
+  claim every place in result { place.size > 0 }
+
   var places = List<List<Square>>()
   for top in 0..lot.depth {
     for left in 0..lot.width {

@@ -9,8 +9,9 @@ part proofs/survey, proofs/encoding, proofs/rules, proofs/lawful, proofs/way_bac
 import ./lot { Direction, Lot, Square, is_ground, leads_out, share_a_side, starts_at_door }
 import ./site {
   Piece, Site, Slide, can_go_back, can_step, covers, has_its_shape, has_outcome, has_room,
-  has_same_plan, is_free_of_others, is_hopeless, is_move, is_outcome, is_shifted, is_slide,
-  is_solution, is_steps_away, leads_to, stays_clear, steps_from, takes_at_least,
+  has_same_plan, is_free_of_others, is_hopeless, is_lawful, is_move, is_outcome, is_shifted,
+  is_slide, is_solution, is_steps_away, leads_to, stays_clear, stands_like, steps_from,
+  takes_at_least,
 }
 
 // A set of squares, with 8 bits to a row. The first row, the last row and the last column are never
@@ -52,6 +53,7 @@ pub type Survey {
 pub fn Survey.of(site: Site, max_positions: Size) -> Survey? {
   require site.pieces.size <= max_pieces
   require site.pieces.all(piece => not piece.foundation.is_empty())
+  claim never panics
   claim if result is some(survey) { survey.surveyed == site }
 
   at_home = site.pieces.map(piece => Piece { ..piece, squares: piece.foundation })
@@ -68,6 +70,7 @@ pub fn Survey.of(site: Site, max_positions: Size) -> Survey? {
         and (is_explored(board, slides_left, known, left) or left == count and frontier.has(known))
     }
 
+    invariant count + min(frontier.size, 1) <= slides_left.size
     invariant is_sound(board, site, slides_left)
     invariant every position in frontier { slides_left.get(position) == count }
 
@@ -82,6 +85,7 @@ pub fn Survey.of(site: Site, max_positions: Size) -> Survey? {
             or left == count and further.has(known))
       }
 
+      invariant count + further.size <= slides_left.size
       invariant is_sound(board, site, slides_left)
       invariant every known in frontier { slides_left.get(known) == count - 1 }
       invariant every known in further { slides_left.get(known) == count }
@@ -106,7 +110,7 @@ pub fn Survey.solve(self, site: Site) -> List<Slide>? {
   proved require has_same_plan(site, @surveyed)
   claim never panics
   claim if result is some(slides) { takes_at_least(site, slides.size) } else { is_hopeless(site) }
-  claim if result is some(slides) { is_solution(site, slides) }
+  claim if result is some(slides) { is_solution(site, slides) } else { not has_found(self, site) }
 
   proof bounds_solutions(self, site)
   var position = position_of(site.pieces.map(piece => set_of(piece.squares)))
@@ -142,26 +146,36 @@ pub fn Survey.solve(self, site: Site) -> List<Slide>? {
 // bolted down. Returns none if some piece is always bolted.
 pub fn Survey.hardest_start(self, site: Site) -> Site? {
   proved require has_same_plan(site, @surveyed)
-  claim if result is some(start) { has_same_plan(start, site) }
+  claim never panics
+  claim if result is some(start) { has_same_plan(start, site) and has_found(self, start) }
   claim if result is some(start) {
     every piece in start.pieces { piece.squares != piece.foundation }
   }
 
   position = try @slides_left.keys().last_where(each => @board.is_all_loose(each))
+  proof describes_same_plan(@board, @surveyed, site)
   var pieces = copy site.pieces
   for index, edit piece in pieces {
-    invariant every i in 0..index { pieces[i].squares != pieces[i].foundation }
+    invariant pieces.size == site.pieces.size
+    invariant every i in 0..pieces.size { pieces[i].foundation == site.pieces[i].foundation }
+    invariant every i in 0..index { stands_at(@board, position, i, pieces[i]) }
 
     // Bit numbers run in reading order, so one offset moves every square.
     offset = first_bit(position, index) - first_bit(@board.finished, index)
     piece.squares = piece.foundation.map(square => square_at(bit_of(square) + offset))
   }
 
+  proof is_lawful_start(self, site, position, pieces)
   Site.new(site.lot, pieces) else panic("the search only reaches lawful positions")
+}
+
+pub spec fn has_found(survey: Survey, site: Site) -> Bool {
+  survey.slides_left.has(position_for(site))
 }
 
 fn Board.of(site: Site) -> Board {
   proved require fits_a_board(site)
+  claim never panics
   claim describes(result, site)
 
   lot = site.lot
@@ -176,6 +190,10 @@ fn Board.of(site: Site) -> Board {
   }
 
   foundations = site.pieces.map(piece => set_of(piece.foundation))
+  prove every i in 0..foundations.size { foundations[i] != 0 } by {
+    prove has_bit(bits(site.pieces[i].foundation), bit_number(site.pieces[i].foundation[0]))
+  }
+
   Board {
     ground: ground & ~set_of([lot.cottage]),
     doorstep: set_of([lot.doorstep()]),
@@ -198,12 +216,14 @@ fn Board.explore(
   proved require every _, left in slides_left { left <= count }
   claim is_explored(self, slides_left, position, count - 1)
   claim only_adds(old slides_left, old found, count, slides_left, found)
+  claim slides_left.size - found.size == old slides_left.size - old found.size
   claim only_adds_earlier(self, position, old slides_left, slides_left)
   claim every known in found { (old found).has(known) or slides_left.get(known) == count }
 
   moves = @moves(position)
   for at, (slide, earlier) in moves {
     invariant only_adds(old slides_left, old found, count, slides_left, found)
+    invariant slides_left.size - found.size == old slides_left.size - old found.size
     invariant only_adds_earlier(self, position, old slides_left, slides_left)
     invariant every known in found { (old found).has(known) or slides_left.get(known) == count }
     invariant every move in moves[..at] {

@@ -38,10 +38,8 @@ pub fn Piece.is_bolted(self) -> Bool { @squares == @foundation }
 // Returns none if the pieces break a rule where they stand.
 pub fn Site.new(lot: Lot, pieces: [Piece]) -> Site? {
   claim if result is some(site) { site.lot == lot and site.pieces == pieces }
-  claim (result is not none)
-    == ((every piece in pieces { has_its_shape(piece) and is_on_ground(lot, piece) })
-      and are_apart(pieces)
-      and has_way_out(lot, pieces))
+  claim (result is not none) == is_lawful(lot, pieces)
+  claim never panics
 
   if not pieces.all(piece => is_shaped_like_foundation(piece)) { return none }
   for index, piece in pieces {
@@ -186,6 +184,12 @@ spec fn has_way_out(lot: Lot, pieces: [Piece]) -> Bool {
   any path: List<Square> {
     leads_out(lot, path) and every square in path { is_free(pieces, square) }
   }
+}
+
+pub spec fn is_lawful(lot: Lot, pieces: [Piece]) -> Bool {
+  (every piece in pieces { has_its_shape(piece) and is_on_ground(lot, piece) })
+    and are_apart(pieces)
+    and has_way_out(lot, pieces)
 }
 
 // The two sites may differ in where their pieces stand, but not in where those belong.

@@ -72,6 +72,7 @@ proof fn is_placed(board: Board, site: Site, index: Int) {
   spec piece = site.pieces[index]
   claim placed(board, position_for(site), index) == bits(piece.squares)
   claim bits(piece.squares) != 0 and shape_of(bits(piece.squares)) == board.shapes[index]
+  claim stands_at(board, position_for(site), index, piece)
   claim is_home(board, position_for(site), index) == (piece.squares == piece.foundation)
 
   prove has_its_shape(piece)

@@ -189,3 +189,15 @@ proof fn retraces(before: [Piece], slide: Slide, after: [Piece], steps: Int) {
       == covers(before, slide, slide.distance - steps, square)
   }
 }
+
+// The rules take no notice of a piece's kind.
+pub proof fn stands_like(site: Site, pieces: [Piece]) {
+  require pieces.size == site.pieces.size,
+    every i, piece in site.pieces {
+      pieces[i].squares == piece.squares and pieces[i].foundation == piece.foundation
+    }
+
+  claim is_lawful(site.lot, pieces)
+
+  prove every square: Square { is_free(pieces, square) == is_free(site.pieces, square) }
+}

@@ -167,3 +167,52 @@ proof fn ends_finished(survey: Survey, start: Site, slides: [Slide]) {
     }
   }
 }
+
+// The piece is as far from its foundation as the position says.
+spec fn stands_at(board: Board, position: Position, index: Int, piece: Piece) -> Bool {
+  offset = byte_at(position, index) - byte_at(board.finished, index)
+  piece.squares.size == piece.foundation.size and every i in 0..piece.squares.size {
+    bit = bit_number(piece.foundation[i]) + offset
+    bit_number(piece.squares[i]) == bit and (bit < 0 or 0 <= piece.squares[i].column < 8)
+  }
+}
+
+proof fn is_lawful_start(survey: Survey, plan: Site, position: Position, pieces: [Piece]) {
+  require has_same_plan(plan, survey.surveyed), survey.slides_left.has(position)
+  require pieces.size == plan.pieces.size,
+    every i, piece in pieces {
+      piece.foundation == plan.pieces[i].foundation and stands_at(survey.board, position, i, piece)
+    }
+
+  spec is_right =
+    is_lawful(plan.lot, pieces) and packed(pieces.map(piece => bits(piece.squares))) == position
+  claim is_right
+
+  prove is_real(survey.surveyed, position)
+  prove every site: Site {
+    if has_same_plan(site, survey.surveyed) and position_for(site) == position { is_right }
+  } by {
+    describes_same_plan(survey.board, survey.surveyed, site)
+    prove every i in 0..pieces.size { pieces[i].squares == site.pieces[i].squares } by {
+      is_placed(survey.board, site, i)
+      prove stands_at(survey.board, position, i, site.pieces[i])
+      stands_in_one_place(survey.board, position, i, site.pieces[i], pieces[i])
+    }
+
+    stands_like(site, pieces)
+    prove pieces.map(piece => bits(piece.squares)) == site.pieces.map(piece => bits(piece.squares))
+  }
+}
+
+proof fn stands_in_one_place(
+  board: Board,
+  position: Position,
+  index: Int,
+  piece: Piece,
+  other: Piece,
+) {
+  require stands_at(board, position, index, piece), stands_at(board, position, index, other)
+  require other.foundation == piece.foundation
+  require every square in piece.squares { bit_number(square) >= 0 }
+  claim other.squares == piece.squares
+}
