@@ -54,8 +54,8 @@ pub fn random_number() -> SiteNumber { 1 + Random.below(99_999) }
 
 // Tries one plan after another until one makes a good puzzle.
 pub fn Deal.new(level: Level, number: SiteNumber) -> Deal {
-  // So the search and the rules always agree. These four only lay out a plan and judge its
-  // interest.
+  // The search and the rules never disagree. Only random_plan and moves_footpath, with the helpers
+  // that they call, are left to tests.
   claim never panics except [random_plan, Shape.places, moves_footpath, Square.moved]
   claim result.level == level and result.number == number
 

@@ -10,7 +10,7 @@ import ./lot { Direction, Lot, Square, is_ground, leads_out, share_a_side, start
 import ./site {
   Piece, Site, Slide, can_go_back, can_step, covers, has_its_shape, has_outcome, has_room,
   has_same_plan, is_free_of_others, is_hopeless, is_lawful, is_move, is_outcome, is_shifted,
-  is_slide, is_solution, is_steps_away, leads_to, stays_clear, stands_like, steps_from,
+  is_slide, is_solution, is_steps_away, leads_to, stands_like, stays_clear, steps_from,
   takes_at_least,
 }
 
@@ -19,6 +19,8 @@ import ./site {
 type Squares = u64
 
 const row_bits = 8
+
+// The bits that are never on the lot.
 const fence: Squares = 0xff80_8080_8080_80ff
 
 // A byte for each piece, which holds the bit number of its first square.
@@ -77,7 +79,6 @@ pub fn Survey.of(site: Site, max_positions: Size) -> Survey? {
     count += 1
     var further = List<Position>()
     for at, position in frontier {
-      invariant slides_left.get(board.finished) == 0
       invariant every known, left in slides_left {
         left <= count
           and (is_explored(board, slides_left, known, left)
@@ -109,8 +110,11 @@ pub fn Survey.of(site: Site, max_positions: Size) -> Survey? {
 pub fn Survey.solve(self, site: Site) -> List<Slide>? {
   proved require has_same_plan(site, @surveyed)
   claim never panics
-  claim if result is some(slides) { takes_at_least(site, slides.size) } else { is_hopeless(site) }
-  claim if result is some(slides) { is_solution(site, slides) } else { not has_found(self, site) }
+  claim if result is some(slides) {
+    is_solution(site, slides) and takes_at_least(site, slides.size)
+  } else {
+    is_hopeless(site) and not has_found(self, site)
+  }
 
   proof bounds_solutions(self, site)
   var position = position_of(site.pieces.map(piece => set_of(piece.squares)))
@@ -169,6 +173,7 @@ pub fn Survey.hardest_start(self, site: Site) -> Site? {
   Site.new(site.lot, pieces) else panic("the search only reaches lawful positions")
 }
 
+// The survey came upon the position that this site's pieces are in.
 pub spec fn has_found(survey: Survey, site: Site) -> Bool {
   survey.slides_left.has(position_for(site))
 }
@@ -212,8 +217,8 @@ fn Board.explore(
   edit found: List<Position>,
 ) {
   proved require is_inside_fence(self, position)
-  claim never panics
   proved require every _, left in slides_left { left <= count }
+  claim never panics
   claim is_explored(self, slides_left, position, count - 1)
   claim only_adds(old slides_left, old found, count, slides_left, found)
   claim slides_left.size - found.size == old slides_left.size - old found.size
@@ -222,13 +227,12 @@ fn Board.explore(
 
   moves = @moves(position)
   for at, (slide, earlier) in moves {
+    // The moves so far have added all the positions that they should, and no others.
     invariant only_adds(old slides_left, old found, count, slides_left, found)
-    invariant slides_left.size - found.size == old slides_left.size - old found.size
-    invariant only_adds_earlier(self, position, old slides_left, slides_left)
-    invariant every known in found { (old found).has(known) or slides_left.get(known) == count }
-    invariant every move in moves[..at] {
-      is_home(self, move.1, move.0.piece) or slides_left.has(move.1)
-    }
+      and only_adds_earlier(self, position, old slides_left, slides_left)
+      and every move in moves[..at] {
+        is_home(self, move.1, move.0.piece) or slides_left.has(move.1)
+      }
 
     // Any slide can be played backward, but a piece can't have come from its own foundation.
     if not @is_bolted(earlier, slide.piece) and not slides_left.has(earlier) {
@@ -259,12 +263,10 @@ fn Board.moves(self, position: Position) -> List<Move> {
 
   for piece in 0..@shapes.size {
     invariant every earlier in 0..piece { has_piece_moves(self, position, earlier, moves) }
-    invariant are_allowed(self, position, moves)
 
     start = @squares(position, piece)
     room = (@ground & ~occupied) | start
     prove start != 0 and start & fence == 0
-    proof has_room_inside_fence(@ground, occupied, start)
 
     // Written out, so that each is compiled for its own direction.
     @add_moves(position, piece, :up, start, room, edit moves)
@@ -311,7 +313,6 @@ inline fn Board.add_moves(
       }
     }
 
-    proof leaves_the_board(start, direction, distance - 1)
     to = shifted(from, direction)
     if to & ~room != 0 or not @has_way_out(room & ~(from | to)) {
       prove not allows_step(self, position, piece, direction, distance - 1)
@@ -341,10 +342,7 @@ fn Board.has_way_out(self, free: Squares) -> Bool {
     for direction in Direction.all { grown |= shifted(reached, direction) & free }
     prove grown == spread(reached, free)
     proof spreads_inside(self, free, reached)
-    if grown == reached {
-      prove shuts_in(self, free, reached)
-      return false
-    }
+    if grown == reached { return false }
 
     reached = grown
   }

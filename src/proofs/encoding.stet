@@ -117,10 +117,6 @@ proof fn keeps_shape(from: Squares, offset: Int, to: Squares) {
 
   finds_first_bit(from)
   same_bits(shape_of(from) <<% to.trailing_zeros(), to)
-  prove every k in 0..64 { has_bit(shape_of(to), k) == has_bit(shape_of(from), k) } by {
-    shifts_down(to, to.trailing_zeros(), k)
-    shifts_down(from, from.trailing_zeros(), k)
-  }
 
   same_bits(shape_of(to), shape_of(from))
 }

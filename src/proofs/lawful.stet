@@ -23,7 +23,6 @@ proof fn stays_near(site: Site, slide: Slide, steps: Int) {
   claim steps < 7
 
   from = site.pieces[slide.piece].squares[0]
-  prove is_ground(site.lot, from)
   prove covers(site.pieces, slide, steps, steps_from(from, slide.direction, steps))
 }
 
@@ -44,7 +43,6 @@ proof fn allows_no_bad_step(board: Board, site: Site, slide: Slide, step: Int) {
   } by {
     is_near_lot(site, slide, step, square)
     has_its_bit(board, site, slide, step + 1, square)
-    combines(to, room, bit_number(square))
     room_is_free(board, site, slide.piece, square)
   }
 
@@ -52,7 +50,6 @@ proof fn allows_no_bad_step(board: Board, site: Site, slide: Slide, step: Int) {
   prove every bit in 0..64 {
     if has_bit(free, bit) { has_bit(board.ground, bit) }
   } by {
-    combines(room, from | to, bit)
     room_is_ground(board, site, slide.piece, bit)
   }
 
@@ -69,9 +66,6 @@ proof fn allows_no_bad_step(board: Board, site: Site, slide: Slide, step: Int) {
         and not covers(site.pieces, slide, step, square)
         and not covers(site.pieces, slide, step + 1, square)
     } by {
-      combines(room, from | to, bit_number(square))
-      combines(from, to, bit_number(square))
-      room_is_free(board, site, slide.piece, square)
       has_its_bit(board, site, slide, step, square)
       has_its_bit(board, site, slide, step + 1, square)
     }
@@ -114,7 +108,6 @@ proof fn has_its_bit(board: Board, site: Site, slide: Slide, steps: Int, square:
     }
   } by {
     prove is_ground(site.lot, from)
-    prove bit_number(from) == bit_number(square) - bit_offset(slide.direction, steps)
   }
 }
 
@@ -125,7 +118,6 @@ proof fn room_is_ground(board: Board, site: Site, index: Int, bit: Int) {
 
   occupied = occupied_by(board, position_for(site), site.pieces.size)
   is_placed(board, site, index)
-  combines(board.ground & ~occupied, placed(board, position_for(site), index), bit)
   combines(board.ground, occupied, bit)
 }
 
@@ -141,8 +133,6 @@ proof fn room_is_free(board: Board, site: Site, index: Int, square: Square) {
   prove is_ground(site.lot, square)
   is_placed(board, site, index)
   combines(board.ground & ~occupied, placed(board, position, index), bit)
-  combines(board.ground, occupied, bit)
-  prove not has_bit(occupied, bit) or site.pieces[index].squares.has(square)
   prove every other in 0..site.pieces.size {
     if site.pieces[other].squares.has(square) { has_bit(occupied, bit) }
   } by {
@@ -185,12 +175,7 @@ proof fn finds_way_out(board: Board, lot: Lot, free: Squares, reached: Squares, 
 
   if reached & board.street_edge != 0 {
     last = (reached & board.street_edge).trailing_zeros()
-    finds_first_bit(reached & board.street_edge)
-    combines(reached, board.street_edge, last)
     prove can_walk_to(lot, free, last, length)
-    prove every path: List<Square> {
-      if is_walk_to(lot, free, last, path) { leads_out(lot, path) }
-    }
   } else {
     prove not shuts_in(board, free, reached)
     direction: Direction = if one_step(reached, :up) & free & ~reached != 0 {
@@ -204,23 +189,12 @@ proof fn finds_way_out(board: Board, lot: Lot, free: Squares, reached: Squares, 
     }
 
     further = one_step(reached, direction) & free
-    prove further & ~reached != 0
     prove every bit in 0..64 {
       if has_bit(reached | further, bit) { can_walk_to(lot, free, bit, length + 1) }
     } by {
-      combines(reached, further, bit)
-      if has_bit(reached, bit) {
-        prove can_walk_to(lot, free, bit, length)
-      } else {
-        combines(one_step(reached, direction), free, bit)
-        combines(free, board.ground, bit)
-        steps_bit(reached, direction, bit)
-        walks_on(lot, free, bit, direction, length)
-      }
+      if not has_bit(reached, bit) { walks_on(lot, free, bit, direction, length) }
     }
 
-    finds_first_bit(further & ~reached)
-    combines(further, reached, (further & ~reached).trailing_zeros())
     counts_more(reached, further, (further & ~reached).trailing_zeros(), 64)
     finds_way_out(board, lot, free, reached | further, length + 1)
   }
@@ -231,7 +205,6 @@ proof fn stands_on_doorstep(board: Board, lot: Lot, free: Squares) {
   claim every bit in 0..64 {
     if has_bit(board.doorstep & free, bit) { can_walk_to(lot, free, bit, 1) }
   } by {
-    combines(board.doorstep, free, bit)
     path: List<Square> = [steps_from(lot.cottage, :down, 1)]
     prove is_walk_to(lot, free, bit, path)
   }
@@ -248,11 +221,11 @@ proof fn walks_on(lot: Lot, free: Squares, bit: Int, direction: Direction, lengt
     }
   } by {
     next = steps_from(path[path.size - 1], direction, 1)
-    prove bit_number(next) == bit and is_ground(lot, next)
     prove is_walk_to(lot, free, bit, path + [next])
   }
 }
 
+// A set that gains a bit has more ones, so her walk is found within 64 rounds.
 proof fn counts_more(set: u64, more: u64, bit: Int, n: Int) {
   require 0 <= n <= 64, has_bit(more, bit), not has_bit(set, bit)
   claim count_ones(set | more, n) >= count_ones(set, n) + if bit < n { 1 } else { 0 }

@@ -56,7 +56,6 @@ proof fn traces_back(survey: Survey, start: Site, slides: [Slide], end: Site, co
       }
     } by {
       can_go_back(before, last, end)
-      describes_same_plan(survey.board, survey.surveyed, end)
       misses_no_slide(survey.board, end, last.reversed(), before)
       describes_same_plan(survey.board, survey.surveyed, before)
       is_placed(survey.board, before, last.piece)
@@ -74,7 +73,6 @@ proof fn misses_no_slide(board: Board, site: Site, slide: Slide, next: Site) {
 
   from = site.pieces[slide.piece].squares
   to = next.pieces[slide.piece].squares
-  prove is_shifted(from, slide.direction, slide.distance, to)
   prove is_ground(site.lot, from[0]) and is_ground(site.lot, to[0])
   prove slide.distance <= 7  // The piece starts and ends on the lot.
   prove every step in 0..slide.distance {
@@ -213,9 +211,7 @@ proof fn walks_inside(
   claim has_bit(inside, bit_number(path[step]))
 
   bit = bit_number(path[step])
-  if step == 0 {
-    combines(board.doorstep, free, bit)
-  } else {
+  if step > 0 {
     walks_inside(board, lot, free, inside, path, step - 1)
     direction: Direction = if path[step].row < path[step - 1].row {
       :up
@@ -227,10 +223,7 @@ proof fn walks_inside(
       :right
     }
 
-    prove bit == bit_number(path[step - 1]) + bit_offset(direction, 1)
     steps_bit(inside, direction, bit)
-    combines(one_step(inside, direction), free, bit)
-    combines(one_step(inside, direction) & free, inside, bit)
   }
 }
 
@@ -257,10 +250,6 @@ proof fn lands_in_place(board: Board, site: Site, slide: Slide, next: Site) {
   same_bits(landed, bits(to))
   prove every i in 0..site.pieces.size {
     i == slide.piece or next.pieces[i].squares == site.pieces[i].squares
-  } by {
-    if i != slide.piece {
-      prove is_shifted(site.pieces[i].squares, slide.direction, 0, next.pieces[i].squares)
-    }
   }
 
   same_bytes(after(board, position_for(site), slide), position_for(next))

@@ -108,8 +108,6 @@ pub proof fn can_be_undone(now: Site, slide: Slide) {
     can_go_back(before, slide, now)
     prove every other: Site {
       if is_slide(now, back, other) { other == before }
-    } by {
-      is_one_to_one(now, back, before, other)
     }
   }
 }
@@ -130,11 +128,9 @@ pub proof fn has_outcome(before: Site, slide: Slide) {
 
   piece = before.pieces[slide.piece]
   squares = piece.squares.map(square => steps_from(square, slide.direction, slide.distance))
-  prove is_shifted(piece.squares, slide.direction, slide.distance, squares)
   prove can_step(before.lot, before.pieces, slide, slide.distance - 1)
   prove every square in squares { covers(before.pieces, slide, slide.distance, square) }
   pieces = before.pieces.with_item_at(slide.piece, Piece { ..piece, squares })
-  prove is_outcome(before.pieces, slide, pieces)
   prove is_move(before, slide, Site { lot: before.lot, pieces })
 }
 
@@ -198,6 +194,4 @@ pub proof fn stands_like(site: Site, pieces: [Piece]) {
     }
 
   claim is_lawful(site.lot, pieces)
-
-  prove every square: Square { is_free(pieces, square) == is_free(site.pieces, square) }
 }

@@ -82,9 +82,7 @@ proof fn spreads_inside(board: Board, free: Squares, reached: Squares) {
     spreads_no_further(reached, inside, free)
   }
 
-  claim if spread(reached, free) == reached { is_closed(reached, free) } by {
-    stops_spreading(reached, free)
-  }
+  claim if spread(reached, free) == reached { is_closed(reached, free) }
 }
 
 proof fn stops_spreading(squares: Squares, free: Squares) {
@@ -94,7 +92,6 @@ proof fn stops_spreading(squares: Squares, free: Squares) {
   down = one_step(squares, :down) & free & ~squares
   left = one_step(squares, :left) & free & ~squares
   right = one_step(squares, :right) & free & ~squares
-  prove is_closed(squares, free) == (up == 0 and down == 0 and left == 0 and right == 0)
   prove (spread(squares, free) == squares)
     == (up == 0 and down == 0 and left == 0 and right == 0) by bits
 }
@@ -105,33 +102,9 @@ proof fn spreads_no_further(part: Squares, whole: Squares, free: Squares) {
 
   prove every bit in 0..64 {
     if has_bit(part, bit) { has_bit(whole, bit) }
-  } by {
-    combines(part, whole, bit)
-  }
-
-  prove every bit in 0..64 {
-    if has_bit(spread(part, free), bit) { has_bit(spread(whole, free), bit) }
-  } by {
-    spreads_bit(part, free, bit)
-    spreads_bit(whole, free, bit)
   }
 
   is_subset(spread(part, free), spread(whole, free))
-}
-
-proof fn spreads_bit(set: Squares, free: Squares, bit: Int) {
-  claim has_bit(spread(set, free), bit)
-    == (has_bit(set, bit)
-      or has_bit(free, bit)
-        and (has_bit(set, bit - 8)
-          or has_bit(set, bit + 8)
-          or has_bit(set, bit - 1)
-          or has_bit(set, bit + 1)))
-
-  steps_bit(set, :up, bit)
-  steps_bit(set, :down, bit)
-  steps_bit(set, :left, bit)
-  steps_bit(set, :right, bit)
 }
 
 // The first step is number 0.

@@ -6,6 +6,7 @@ spec fn is_real(plan: Site, position: Position) -> Bool {
   any site: Site { has_same_plan(site, plan) and position_for(site) == position }
 }
 
+// Some slide of a loose piece leads to a position that has so many slides left.
 spec fn can_get_to(board: Board, map: Map<Position, Size>, position: Position, left: Int) -> Bool {
   any slide: Slide {
     allows(board, position, slide)
@@ -14,6 +15,7 @@ spec fn can_get_to(board: Board, map: Map<Position, Size>, position: Position, l
   }
 }
 
+// The map has only real positions, and each can be finished in as many slides as it says.
 spec fn is_sound(board: Board, plan: Site, map: Map<Position, Size>) -> Bool {
   every position, left in map {
     is_real(plan, position)
@@ -52,7 +54,6 @@ proof fn starts_real(board: Board, finished: Site, plan: Site) {
 
   prove finished.pieces.map(piece => bits(piece.squares))
     == finished.pieces.map(piece => bits(piece.foundation))
-  prove position_for(finished) == board.finished
 }
 
 proof fn stays_sound(
@@ -108,7 +109,6 @@ proof fn is_reversible(board: Board, plan: Site, position: Position, slide: Slid
     } by {
       lands_in_place(board, site, slide, moved)
       prove has_same_plan(moved, plan)
-      describes_same_plan(board, plan, moved)
       can_go_back(site, slide, moved)
       misses_no_slide(board, moved, slide.reversed(), site)
     }
@@ -136,15 +136,12 @@ proof fn plays_on(survey: Survey, start: Site, slides: [Slide], position: Positi
   } by {
     keeps_plan(start, slides, site)
     describes_same_plan(board, survey.surveyed, site)
-    is_placed(board, site, slide.piece)
     allows_no_bad_slide(board, site, slide, slide.distance)
     has_outcome(site, slide)
     prove every moved: Site {
       if is_move(site, slide, moved) { goes_on }
     } by {
       lands_in_place(board, site, slide, moved)
-      prove is_slide(site, slide, moved)
-      prove (slides + [slide])[..slides.size] == slides
       prove leads_to(start, slides + [slide], moved)
     }
   }
@@ -188,7 +185,6 @@ proof fn is_lawful_start(survey: Survey, plan: Site, position: Position, pieces:
     is_lawful(plan.lot, pieces) and packed(pieces.map(piece => bits(piece.squares))) == position
   claim is_right
 
-  prove is_real(survey.surveyed, position)
   prove every site: Site {
     if has_same_plan(site, survey.surveyed) and position_for(site) == position { is_right }
   } by {
