@@ -56,26 +56,30 @@ A slide counts once, however far it goes. Par is the fewest slides that finish t
   slides make of the one that was dealt, so it keeps the lot and plan that were searched.
 
 **Proved** of the search (src/search.stet, src/deal.stet and src/game.stet):
-- No sequence of slides finishes a site in fewer than par, or in fewer than a hint says are left.
-- If the search calls a site hopeless, no sequence finishes it.
+- Every deal can be finished in par, and no sequence of slides finishes it in fewer.
+- A hint is always allowed. The site can be finished in as many slides as it says, and in no fewer,
+  and after it the next hint has fewer slides left.
+- The search calls a site hopeless exactly when no sequence finishes it.
+- The search can't crash the program, as a site is dealt or for a hint. Each solution is still
+  played through the rules before it's used, and that check is proved never to fail.
 - Every piece starts loose, and par is within its level's range.
 
-**Checked as it runs:** the solution to each deal, and the one behind each hint, is played through
-the rules before it's used, and the program would stop if it didn't bolt down every piece. That
-check is proved to pass exactly the sequences that the rules allow and that finish the site. So,
-unless the program stops there:
-- Every deal can be finished in par, and a hint is never offered on a hopeless site.
-- A hint is always allowed, and after it the next hint has fewer slides left.
+**Proved** of each line, once it has been read as a command (src/talk.stet):
+- Only `restart` and `new` can lift a bolted piece.
+- The slide that was read is the one that's judged, made and counted.
+- Only a slide, `undo`, `restart` or `new` changes the game. A hint or a typing mistake never does.
 
 **Only tested:**
-- That the search never does stop the program. Its copy of the rules is proved to miss no slide, but
-  not to propose only lawful ones. It's compared with a plain search from every reachable position
-  of 3 drawn sites, 8 easy ones, 8 medium and 5 hard.
-- That dealing ends. It tries random plans until one suits, which took at most about half a second
-  on the first 600 sites of each level.
+- That dealing and searching end. Dealing tries random plans until one suits, which took at most
+  about half a second on the first 99,999 easy sites, 29,000 medium and 8,000 hard.
+- That laying out a random plan, and asking whether its solution moves her path, can't crash.
 - That a level and a number always give the same site. test/same_sites.py pins 103 of each level.
 - That no one path stays clear all through a deal's solution.
-- All that lies between the game and the player: reading commands, choosing and wording replies
-  (such as when to warn that a site is hopeless), and the drawing. Two scripts play the built
-  program and check the rules again from its drawings. test/play.py follows the hints through 93
-  sites, and test/wander.py plays 30 at random, with refusals, undos and restarts.
+- The rest of what lies between the game and the player: reading commands, choosing and wording
+  replies (such as why a slide is refused, or when to warn that a site is hopeless), and the
+  drawing. Two scripts play the built program and check the rules again from its drawings.
+  test/play.py follows the hints through 93 sites, and test/wander.py plays 30 at random, with
+  refusals, undos and restarts. test/bad_streams.py gives it an unreadable input and a full disk.
+
+The search is also compared with a plain one, from every reachable position of 3 drawn sites, 8 easy
+ones, 8 medium and 5 hard.
