@@ -1,23 +1,12 @@
 # Notes
 
 ## Open questions about the spec
-- **How brief is "even briefly"?** We take the strict reading. While a piece moves from one square
-  to the next it stands on both, so one path has to be clear of both. A piece can't close her last
-  path in the same step that opens another. The alternative is to look only at where each step
-  ends. On about 9 sites in 10 that would allow a slide that's refused now, so it would change the
-  numbered sites and their pars.
-- **Who bolts a piece down?** The spec says that delivered pieces become walls, so a piece is bolted
-  as soon as a slide ends with it exactly on its own foundation. Sliding across doesn't bolt it.
-  The alternative is a command to bolt, which would let a piece rest there and move on.
-- **May a player start over?** The spec says that a bolted piece never moves again. We treat
-  `restart` as a new attempt at the same deal, so it's the only way to see one loose again. Without
-  it, a player would leave a hopeless site by `new`.
-- **Does a slide that's undone still count?** The spec has no undo. We take it off the count, so
-  trying slides is free. The alternative is to count both the slide and the undo.
+None.
 
 ## Rules that must always hold
 1. She can always walk from her front door to the street, even in the middle of a slide.
-2. A piece that is bolted down never moves again.
+2. A piece that is bolted down never moves again in that attempt. Restarting, or loading a save,
+   begins a new attempt.
 3. Pieces keep their shapes, stay on the lot, and never share a square with each other or with the
    cottage.
 4. Every site that I'm dealt can be finished, and its par is the fewest slides that do it.
@@ -25,13 +14,29 @@
 6. Following the hints finishes the site, and I'm only told that it's hopeless when it is.
 7. Undo gives me back exactly the site that I had before my last slide, unless that bolted a piece.
 8. A level and a number always give the same site.
+9. Loading what I saved gives back exactly that game, with its count and what I can undo.
+10. No file, however it's edited, gives me a site that allowed slides couldn't reach, and a load
+    that fails changes nothing.
+11. The restart that the warning names can always be finished, and no later one can.
+12. Nothing is saved unless I ask, and a save that fails leaves any older one whole.
 
 ## Other rules that a player would notice
 - The street runs along the whole front of the lot. She walks up, down, left and right, never
   diagonally, and may cross empty foundations. Pieces can't go out into the street, or turn.
+- "Even briefly" is strict. While a piece moves from one square to the next it stands on both, so it
+  can't close her last path in the same step that opens another.
+- A piece bolts itself as soon as a slide ends with it exactly on its own foundation. Sliding across
+  doesn't bolt it.
+- A slide that's undone doesn't count, so it isn't listed, replayed or saved.
 - A slide that's blocked partway is refused whole. It doesn't stop short.
 - Every piece starts loose, and no one path stays clear all through the dealt solution.
 - The player is told as soon as bolting a piece makes the site hopeless, and may still slide the rest.
+  The warning comes again with each later bolt, a hint, and a `restart N` or `load` that ends there.
+- `restart N` takes digits alone, so `+3` and `1,000` are refused. Counts are printed the same way,
+  as in `Saved 100000 slides`.
+- `save` replaces an older save, and `load` the game in play, without asking.
+- A load reports the problem on the earliest line. Bytes that aren't UTF-8 only spoil their own line,
+  and a byte order mark at the start is ignored.
 - A hint is free, and doesn't make the slide.
 - `new` keeps the current level unless it's given one, and picks a number up to 99,999 unless it's
   given one. A site's number, or a distance, above 2^63 - 1 is refused as a typing mistake.
