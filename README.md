@@ -33,6 +33,7 @@ filled with `#`. The terminal has to show UTF-8.
 | `d up 2`, or `du2` | slide piece D two squares `up`, `down`, `left` or `right`. With no number it goes one |
 | `hint` | see the next slide of a shortest solution |
 | `undo` | take back a slide, unless it bolted a piece down |
+| `slides` | list the slides that count, and see which of them bolted a piece |
 | `restart` | begin this site again |
 | `new`, `new hard`, `new hard 12` | deal another site |
 | `look`, `help`, `quit` | draw the site again, list the commands, or leave |

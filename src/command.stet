@@ -1,5 +1,6 @@
 // Reads what the player types.
 import ./deal { Level, SiteNumber }
+import ./drawing { piece_letter }
 import ./lot { Direction }
 import ./site { Distance, Slide }
 
@@ -7,6 +8,7 @@ pub type Command =
   | slide(Slide)
   | hint
   | undo
+  | slides
   | restart
   | new(level: Level?, number: SiteNumber?)
   | look
@@ -25,6 +27,7 @@ pub fn parse(line: Str) -> Command {
     [] | ["look"] => :look
     ["hint"] | ["h"] => :hint
     ["undo"] | ["u"] => :undo
+    ["slides"] => :slides
     ["restart"] => :restart
     ["new"] => :new(none, none)
     ["new", word] if word.bytes[0].is_digit() => :new(none, parse_number(word))
@@ -34,6 +37,11 @@ pub fn parse(line: Str) -> Command {
     ["quit"] | ["q"] => :quit
     else => :slide(parse_slide(text.trim()))
   }
+}
+
+// Writes a slide out in full, as the player would type it.
+pub fn spell(slide: Slide) -> Text {
+  "{piece_letter(slide.piece).lower_ascii()} {slide.direction.name} {slide.distance}"
 }
 
 fn parse_level(word: Str) -> Level { Level.from_name(word) else fail Mistake.bad_site }

@@ -7,6 +7,11 @@ test "a slide with no distance goes one square" {
   expect parse("dd") == :slide(Slide { piece: 3, direction: :down, distance: 1 })
 }
 
+test "a slide that's spelled out reads back the same" (distance: Distance) {
+  slide = Slide { piece: each(0..26), direction: each(Direction.all), distance }
+  expect parse(spell(slide)) == :slide(slide)
+}
+
 test parse {
   "look"    => :look
   ""        => :look
@@ -15,6 +20,7 @@ test parse {
   "h"       => :hint
   "undo"    => :undo
   "U"       => :undo
+  "Slides"  => :slides
   "restart" => :restart
   "help"    => :help
   "?"       => :help

@@ -5,7 +5,11 @@ import ./site {
   keeps_bolted_pieces, leads_to, takes_at_least,
 }
 
-pub type Game { pub readonly deal: Deal, pub readonly site: Site, history: List<Slide> }
+pub type Game {
+  pub readonly deal: Deal,
+  pub readonly site: Site,
+  pub readonly history: List<Slide>,  // The slides that count.
+}
   // The site is always what the slides that count have made of the one that was dealt.
   claim leads_to(@deal.start, @history, @site)
   // So the deal's survey, which hints and "hopeless" come from, still applies to it.
@@ -23,6 +27,14 @@ pub fn Game.new(take deal: Deal) -> Game {
 }
 
 pub fn Game.slide_count(self) -> Size { @history.size }
+
+// A bolted piece never slides again, so it was bolted by the last slide that it made.
+pub fn Game.bolted_at(self, at: Size) -> Bool {
+  require at < @history.size
+
+  piece = @history[at].piece
+  @site.pieces[piece].is_bolted() and not @history[at + 1..].any(later => later.piece == piece)
+}
 
 // A slide counts once, however far it goes, and one that's refused doesn't count.
 pub fn Game.slide(edit self, slide: Slide) {

@@ -13,6 +13,7 @@ const help = """
     a left 2       slide A two squares: up, down, left or right ("al2" for short)
     hint           suggest the next slide of a shortest solution
     undo           take back a slide, unless it bolted a piece down
+    slides         list the slides that count
     restart        begin this site again
     new hard 12    deal a site, by level (easy, medium, hard) and number if given
     look           draw the site again
@@ -57,6 +58,7 @@ pub fn respond(edit game: Game, line: Str) -> Text? {
     :slide(slide) => play(edit game, slide)
     :hint => hint(game)
     :undo => undo(edit game)
+    :slides => list_slides(game)
     :restart => {
       game.restart()
       view(game)
@@ -98,10 +100,22 @@ fn undo(edit game: Game) -> Text {
   "{view(game)}\nYou take back a slide."
 }
 
+fn list_slides(game: Game) -> Text {
+  if game.history.is_empty() { return "No slides yet." }
+
+  var lines = List<Text>()
+  for at, slide in game.history {
+    mark = if game.bolted_at(at) { " (bolted)" } else { "" }
+    lines.push("{at + 1}. {command.spell(slide)}{mark}")
+  }
+
+  lines.join("\n")
+}
+
 fn hint(game: Game) -> Text {
   slides = game.solve() else return hopeless
   next = slides.first() else return "Every piece is bolted down."
-  line = "{piece_letter(next.piece).lower_ascii()} {next.direction.name} {next.distance}"
+  line = command.spell(next)
   "Try \"{line}\". You can finish in {slides.size.with_noun("slide", "slides")}."
 }
 

@@ -93,6 +93,25 @@ test "undo takes back slides as far as the last piece that was bolted down" {
   expect say(edit game, ["look"]) == bolted
 }
 
+test "slides lists those that count, and marks the one that bolted each piece" {
+  var game = first_site()
+  expect say(edit game, ["slides"]) == "No slides yet."
+  expect say(edit game, ["ad", "al", "bd", "undo", "slides"]) == "1. a down 1"
+  _ = say(edit game, solution[1..])
+  expect say(edit game, ["slides"]) == """
+    1. a down 1
+    2. b down 1
+    3. b left 1
+    4. d up 2
+    5. d left 3
+    6. c up 3 (bolted)
+    7. a right 3
+    8. a up 1 (bolted)
+    9. b down 1 (bolted)
+    10. d down 1 (bolted)
+    """
+}
+
 test "restart begins the same site again" {
   var game = first_site()
   start = say(edit game, ["look"])
