@@ -35,6 +35,7 @@ filled with `#`. The terminal has to show UTF-8.
 | `undo` | take back a slide, unless it bolted a piece down |
 | `slides` | list the slides that count, and see which of them bolted a piece |
 | `restart` | begin this site again |
+| `restart 5` | begin again, and replay the first 5 of those slides. The rest are dropped |
 | `new`, `new hard`, `new hard 12` | deal another site |
 | `look`, `help`, `quit` | draw the site again, list the commands, or leave |
 

@@ -10,6 +10,7 @@ pub type Command =
   | undo
   | slides
   | restart
+  | replay(count: Int?)  // This is "restart N". The count is none if N isn't a whole number.
   | new(level: Level?, number: SiteNumber?)
   | look
   | help
@@ -29,6 +30,8 @@ pub fn parse(line: Str) -> Command {
     ["undo"] | ["u"] => :undo
     ["slides"] => :slides
     ["restart"] => :restart
+    ["restart", count] => :replay(count.parse_digits(10))
+    ["restart", ..] => :replay(none)
     ["new"] => :new(none, none)
     ["new", word] if word.bytes[0].is_digit() => :new(none, parse_number(word))
     ["new", level] => :new(parse_level(level), none)

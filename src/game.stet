@@ -83,12 +83,18 @@ pub fn Game.undo(edit self) {
   _ = @history.pop()
 }
 
-// Gives up this attempt, and begins another on the same deal.
-pub fn Game.restart(edit self) {
-  claim @site == @deal.start and @slide_count() == 0
+// Gives up this attempt, and begins another on the same deal with the first `count` of its slides.
+pub fn Game.restart(edit self, count: Size = 0) {
+  require count <= @history.size
+  claim @history == (old @history)[..count]
+  claim if count == 0 { @site == @deal.start }
 
+  kept = copy @history[..count]
   @site = @deal.start
   @history.clear()
+  for slide in kept {
+    @slide(slide) catch _ { panic("a slide that was allowed is allowed again") }
+  }
 }
 
 // Returns a shortest sequence that finishes the site from here, or none if it's hopeless.

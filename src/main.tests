@@ -31,3 +31,54 @@ test "a bad option is refused" with scenarios {
     expect run_command("--level impossible").exit_code == 2
   })
 }
+
+// Returns what it prints after the welcome. Of each drawing, only the status line is kept.
+fn replies(options: Str, lines: [Str]) -> Text {
+  run = run_command(options, input: lines.join("\n"))
+  expect run.exit_code == 0 and run.stderr == ""
+  var kept = List<Str>(), is_drawing = false
+  for line in run.stdout.lines() {
+    if line.is_empty() { is_drawing = true }
+    if line.starts_with("Site ") { is_drawing = false }
+    if not is_drawing { kept.push(line) }
+  }
+
+  kept[5..].join("\n")
+}
+
+test "a player lists an attempt, and goes back into it" with scenarios {
+  with_program(() => {
+    lines = [
+      "slides", "a right 1", "c up 1", "a up 1", "d up 1", "undo", "slides", "restart 4",
+      "restart x", "restart -1", "restart 2", "undo", "RESTART 1", "restart 2", "undo", "slides",
+    ]
+    expect replies("--level easy --site 3", lines) == """
+      No slides yet.
+      Site 3 (easy)   Slides: 1   Par: 8   Bolted: 0 of 4
+      You slide beam A right 1.
+      Site 3 (easy)   Slides: 2   Par: 8   Bolted: 1 of 4
+      You bolt down beam C.
+      Site 3 (easy)   Slides: 3   Par: 8   Bolted: 2 of 4
+      You bolt down beam A.
+      Site 3 (easy)   Slides: 4   Par: 8   Bolted: 2 of 4
+      You slide beam D up 1.
+      Site 3 (easy)   Slides: 3   Par: 8   Bolted: 2 of 4
+      You take back a slide.
+      1. a right 1
+      2. c up 1 (bolted)
+      3. a up 1 (bolted)
+      Say how many slides to keep, from 0 to 3.
+      Say how many slides to keep, from 0 to 3.
+      Say how many slides to keep, from 0 to 3.
+      Site 3 (easy)   Slides: 2   Par: 8   Bolted: 1 of 4
+      You begin again and replay 2 slides.
+      That slide bolted a piece down for good. Type "restart" to begin again.
+      Site 3 (easy)   Slides: 1   Par: 8   Bolted: 0 of 4
+      You begin again and replay 1 slide.
+      Say how many slides to keep, from 0 to 1.
+      Site 3 (easy)   Slides: 0   Par: 8   Bolted: 0 of 4
+      You take back a slide.
+      No slides yet.
+      """
+  })
+}

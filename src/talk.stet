@@ -15,6 +15,7 @@ const help = """
     undo           take back a slide, unless it bolted a piece down
     slides         list the slides that count
     restart        begin this site again
+    restart 5      begin again, and replay your first 5 slides
     new hard 12    deal a site, by level (easy, medium, hard) and number if given
     look           draw the site again
     help           show this
@@ -36,7 +37,7 @@ pub fn welcome(game: Game) -> Text {
 // Returns the reply to a line, or none if the player has quit.
 pub fn respond(edit game: Game, line: Str) -> Text? {
   // Whatever the player types, a bolted piece stays put, unless they ask for a fresh start.
-  claim command.parse(line) returns :restart | :new(_, _)
+  claim command.parse(line) returns :restart | :replay(_) | :new(_, _)
     or keeps_bolted_pieces(old game.site.pieces, game.site.pieces)
 
   // The slide that was read is the one that's judged and made.
@@ -50,7 +51,7 @@ pub fn respond(edit game: Game, line: Str) -> Text? {
   }
 
   // Asking for a hint, looking or mistyping never costs them anything.
-  claim command.parse(line) returns :slide(_) | :undo | :restart | :new(_, _)
+  claim command.parse(line) returns :slide(_) | :undo | :restart | :replay(_) | :new(_, _)
     or identical(game, old game)
 
   wanted = command.parse(line) catch mistake { return mistake.message }
@@ -63,6 +64,7 @@ pub fn respond(edit game: Game, line: Str) -> Text? {
       game.restart()
       view(game)
     }
+    :replay(count) => replay(edit game, count)
     :new(level, number) => {
       game = Game.new(Deal.new(level else game.deal.level, number else random_number()))
       view(game)
@@ -80,8 +82,7 @@ fn play(edit game: Game, slide: Slide) -> Text {
   news = if game.site.is_finished() {
     verdict(game)
   } else if game.site.pieces[slide.piece].is_bolted() {
-    warning = if game.solve() is none { "\n{hopeless}" } else { "" }
-    "You bolt down {name}.{warning}"
+    "You bolt down {name}.{outlook(game)}"
   } else {
     "You slide {name} {slide.direction.name} {slide.distance}."
   }
@@ -100,6 +101,15 @@ fn undo(edit game: Game) -> Text {
   "{view(game)}\nYou take back a slide."
 }
 
+fn replay(edit game: Game, wanted: Int?) -> Text {
+  if wanted is some(count) and 0 <= count <= game.slide_count() {
+    game.restart(count)
+    "{view(game)}\nYou begin again and replay {count_slides(count)}.{outlook(game)}"
+  } else {
+    "Say how many slides to keep, from 0 to {game.slide_count()}."
+  }
+}
+
 fn list_slides(game: Game) -> Text {
   if game.history.is_empty() { return "No slides yet." }
 
@@ -116,7 +126,7 @@ fn hint(game: Game) -> Text {
   slides = game.solve() else return hopeless
   next = slides.first() else return "Every piece is bolted down."
   line = command.spell(next)
-  "Try \"{line}\". You can finish in {slides.size.with_noun("slide", "slides")}."
+  "Try \"{line}\". You can finish in {count_slides(slides.size)}."
 }
 
 fn explain(site: Site, slide: Slide, refusal: Refusal) -> Text {
@@ -130,6 +140,12 @@ fn explain(site: Site, slide: Slide, refusal: Refusal) -> Text {
   }
 
   "No: {piece_name(site, slide.piece)} {reason}."
+}
+
+// Returns the lines to add to a reply if the site is finished, or can't be.
+fn outlook(game: Game) -> Text {
+  if game.site.is_finished() { return "\n{verdict(game)}" }
+  if game.solve() is none { "\n{hopeless}" } else { "" }
 }
 
 fn verdict(game: Game) -> Text {
@@ -156,6 +172,11 @@ fn view(game: Game) -> Text {
     "Bolted: {bolted} of {pieces.size}",
   ]
   "\n{draw(game.site).join("\n")}\n{status.join("   ")}"
+}
+
+// Unlike with_noun, this adds no commas, so the number matches the status line and can be typed.
+fn count_slides(count: Int) -> Text {
+  if count == 1 { "1 slide" } else { "{count} slides" }
 }
 
 fn piece_name(site: Site, index: Size) -> Text {

@@ -120,6 +120,30 @@ test "restart begins the same site again" {
   expect say(edit game, ["undo"]) == "There's no slide to take back."
 }
 
+test "restart with a number gives the game as it was after that many slides" {
+  count = each(0..=10)
+  var game = first_site(), earlier = first_site()
+  _ = say(edit earlier, solution[..count])
+  _ = say(edit game, solution)
+  _ = say(edit game, ["restart {count}"])
+  expect game.site == earlier.site and game.history == earlier.history
+  expect say(edit game, ["undo"]) == say(edit earlier, ["undo"])
+}
+
+test "a replay that finishes the site is scored again" {
+  var game = first_site()
+  expect say(edit game, solution).cut_text("Bolted: 4 of 4\n").1 is some(score)
+    and say(edit game, ["restart 10"]).ends_with("You begin again and replay 10 slides.\n{score}")
+}
+
+test "restart with anything but a number up to the count changes nothing" {
+  var game = first_site()
+  before = say(edit game, ["ad", "bd", "look"])
+  count = each("3", "-1", "-0", "+1", "1.0", "x", "1 1", "99999999999999999999")
+  expect say(edit game, ["restart {count}"]) == "Say how many slides to keep, from 0 to 2."
+  expect say(edit game, ["look"]) == before
+}
+
 test "new deals another site, at the same level unless it's told otherwise" {
   var game = first_site()
   expect say(edit game, ["ad", "new medium 3"]).contains("Site 3 (medium)   Slides: 0")
