@@ -39,6 +39,9 @@ filled with `#`. The terminal has to show UTF-8.
 | `new`, `new hard`, `new hard 12` | deal another site |
 | `look`, `help`, `quit` | draw the site again, list the commands, or leave |
 
+If a bolted piece makes the site hopeless, the game says so, and names the latest `restart N` from
+which it can still be finished.
+
 A slide counts once, however far it goes. Par is the fewest slides that finish the site: 7 to 11 on
 `easy`, 14 to 22 on `medium`, and 26 to 60 on `hard`.
 

@@ -9,6 +9,8 @@ pub type Game {
   pub readonly deal: Deal,
   pub readonly site: Site,
   pub readonly history: List<Slide>,  // The slides that count.
+  // The most of those slides that a restart can keep, and still leave the site finishable.
+  pub readonly safe_count: Size,
 }
   // The site is always what the slides that count have made of the one that was dealt.
   claim leads_to(@deal.start, @history, @site)
@@ -23,7 +25,7 @@ pub fn Game.new(take deal: Deal) -> Game {
   claim identical(result.deal, old deal) and result.site == result.deal.start
   claim result.slide_count() == 0
 
-  Game { site: deal.start, deal, history: [] }
+  Game { site: deal.start, deal, history: [], safe_count: 0 }
 }
 
 pub fn Game.slide_count(self) -> Size { @history.size }
@@ -47,6 +49,10 @@ pub fn Game.slide(edit self, slide: Slide) {
 
   @site.slide(slide)
   @history.push(slide)
+
+  // Any slide can be undone unless it bolts a piece, so no other kind can make the site hopeless.
+  is_fatal = @site.pieces[slide.piece].is_bolted() and @deal.survey.solve(@site) is none
+  if @safe_count == @history.size - 1 and not is_fatal { @safe_count += 1 }
 }
 
 // Slides the last piece back. That goes through the rules too, so it can't lift a bolted piece.
@@ -81,6 +87,7 @@ pub fn Game.undo(edit self) {
   }
 
   _ = @history.pop()
+  @safe_count = min(@safe_count, @history.size)
 }
 
 // Gives up this attempt, and begins another on the same deal with the first `count` of its slides.
@@ -92,6 +99,7 @@ pub fn Game.restart(edit self, count: Size = 0) {
   kept = copy @history[..count]
   @site = @deal.start
   @history.clear()
+  @safe_count = 0
   for slide in kept {
     @slide(slide) catch _ { panic("a slide that was allowed is allowed again") }
   }

@@ -82,3 +82,39 @@ test "a player lists an attempt, and goes back into it" with scenarios {
       """
   })
 }
+
+test "the warning names the same restart after the player has played on" with scenarios {
+  with_program(() => {
+    lines = [
+      "a down 4", "b right 1", "c down 1", "hint", "restart 2", "restart 1", "hint", "restart 0",
+      "c down 1",
+    ]
+    expect replies("--level easy --site 4", lines) == """
+      Site 4 (easy)   Slides: 1   Par: 8   Bolted: 0 of 4
+      You slide beam A down 4.
+      Site 4 (easy)   Slides: 2   Par: 8   Bolted: 1 of 4
+      You bolt down beam B.
+      A bolted piece is in the way, so this site can't be finished.
+      Type "restart 1" to go back to just before it went wrong.
+      Site 4 (easy)   Slides: 3   Par: 8   Bolted: 2 of 4
+      You bolt down beam C.
+      A bolted piece is in the way, so this site can't be finished.
+      Type "restart 1" to go back to just before it went wrong.
+      A bolted piece is in the way, so this site can't be finished.
+      Type "restart 1" to go back to just before it went wrong.
+      Site 4 (easy)   Slides: 2   Par: 8   Bolted: 1 of 4
+      You begin again and replay 2 slides.
+      A bolted piece is in the way, so this site can't be finished.
+      Type "restart 1" to go back to just before it went wrong.
+      Site 4 (easy)   Slides: 1   Par: 8   Bolted: 0 of 4
+      You begin again and replay 1 slide.
+      Try "b right 2". You can finish in 7 slides.
+      Site 4 (easy)   Slides: 0   Par: 8   Bolted: 0 of 4
+      You begin again and replay 0 slides.
+      Site 4 (easy)   Slides: 1   Par: 8   Bolted: 1 of 4
+      You bolt down beam C.
+      A bolted piece is in the way, so this site can't be finished.
+      Type "restart 0" to go back to just before it went wrong.
+      """
+  })
+}

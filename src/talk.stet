@@ -22,8 +22,6 @@ const help = """
     quit           leave
   """
 
-const hopeless = "A bolted piece is in the way, so this site can't be finished. Type \"restart\"."
-
 pub fn welcome(game: Game) -> Text {
   """
     THE COTTAGE STAYS PUT
@@ -123,7 +121,7 @@ fn list_slides(game: Game) -> Text {
 }
 
 fn hint(game: Game) -> Text {
-  slides = game.solve() else return hopeless
+  slides = game.solve() else return warning(game)
   next = slides.first() else return "Every piece is bolted down."
   line = command.spell(next)
   "Try \"{line}\". You can finish in {count_slides(slides.size)}."
@@ -145,7 +143,14 @@ fn explain(site: Site, slide: Slide, refusal: Refusal) -> Text {
 // Returns the lines to add to a reply if the site is finished, or can't be.
 fn outlook(game: Game) -> Text {
   if game.site.is_finished() { return "\n{verdict(game)}" }
-  if game.solve() is none { "\n{hopeless}" } else { "" }
+  if game.solve() is none { "\n{warning(game)}" } else { "" }
+}
+
+fn warning(game: Game) -> Text {
+  """
+    A bolted piece is in the way, so this site can't be finished.
+    Type "restart {game.safe_count}" to go back to just before it went wrong.
+    """
 }
 
 fn verdict(game: Game) -> Text {

@@ -79,6 +79,10 @@ test "typing each hint finishes a site at par" (level: Level, number: SiteNumber
 
 test "the player is told as soon as a bolted piece makes the site hopeless" {
   var game = Game.new(Deal.new(:easy, 2))
+  hopeless = """
+    A bolted piece is in the way, so this site can't be finished.
+    Type "restart 1" to go back to just before it went wrong.
+    """
   expect say(edit game, ["cd", "cr"]).ends_with("You bolt down stair unit C.\n{hopeless}")
   expect say(edit game, ["hint"]) == hopeless
 }

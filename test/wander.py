@@ -9,7 +9,7 @@ import random
 from rules import STEPS, attempt, can_walk_out, is_bolted, name, pieces, trail
 from terminal import ask, deal, leave, outlines, panels, squares
 
-HOPELESS = "A bolted piece is in the way"
+HOPELESS = "A bolted piece is in the way, so this site can't be finished.\n"
 seen = collections.Counter()
 
 
@@ -25,12 +25,16 @@ class Player:
         self.site, self.plan, self.par = deal(level, number)
         self.start = pieces(self.site)
         self.history = []  # Each slide's letter, and the pieces as they were before it.
-        self.is_hopeless = False
+        self.safe_count = None  # Once the site is hopeless, how many slides came before that.
+
+    def warning(self):
+        return f'Type "restart {self.safe_count}" to go back to just before it went wrong.\n'
 
     def send(self, command, expected_pieces):
         """Returns the last line of the reply, and checks the drawing that "look" then gives."""
         # Replies vary in length, so the first line of the help marks where this one ends.
-        reply = ask(f"{command}\nhelp".encode(), "Slide each piece")[-2]
+        *earlier, reply, _ = ask(f"{command}\nhelp".encode(), "Slide each piece")
+        assert reply.startswith('Type "restart') == (earlier[-1:] == [HOPELESS]), command
         lines = ask(b"look", "Site ")
         self.site, plan = panels(lines)
         assert pieces(self.site) == expected_pieces, command
@@ -71,11 +75,13 @@ class Player:
             seen["finished"] += 1
         elif not is_bolted(self.site, self.plan, letter):
             assert reply == f"You slide {piece} {direction} {distance}.\n", reply
-        elif reply.startswith(HOPELESS):
-            self.is_hopeless = True
+        elif reply.startswith('Type "restart'):
+            if self.safe_count is None:
+                self.safe_count = len(self.history) - 1
+            assert reply == self.warning(), reply
             seen["warned"] += 1
         else:
-            assert reply == f"You bolt down {piece}.\n" and not self.is_hopeless, reply
+            assert reply == f"You bolt down {piece}.\n" and self.safe_count is None, reply
             seen["bolted"] += 1
 
     def undo(self):
@@ -89,15 +95,16 @@ class Player:
             seen["undone"] += 1
 
     def restart(self):
-        self.history, self.is_hopeless = [], False
+        self.history, self.safe_count = [], None
         self.send("restart", self.start)
 
     def hint(self):
         """Returns the slide and how many are left, or none if the player has been warned."""
         reply = self.send("hint", pieces(self.site))
-        assert reply.startswith(HOPELESS) == self.is_hopeless, reply
-        if self.is_hopeless:
+        if self.safe_count is not None:
+            assert reply == self.warning(), reply
             return None
+        assert reply.startswith("Try "), reply
         _, slide, rest = reply.split('"')
         letter, direction, distance = slide.split()
         return (letter.upper(), direction, int(distance)), int(rest.split()[-2])
