@@ -35,6 +35,7 @@ None.
 - `restart N` takes digits alone, so `+3` and `1,000` are refused. Counts are printed the same way,
   as in `Saved 100000 slides`.
 - `save` replaces an older save, and `load` the game in play, without asking.
+- A save counts as made once the file holds it, even if the disk then fails to confirm that.
 - A load reports the problem on the earliest line. Bytes that aren't UTF-8 only spoil their own line,
   and a byte order mark at the start is ignored.
 - A hint is free, and doesn't make the slide.

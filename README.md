@@ -37,6 +37,7 @@ filled with `#`. The terminal has to show UTF-8.
 | `restart` | begin this site again |
 | `restart 5` | begin again, and replay the first 5 of those slides. The rest are dropped |
 | `new`, `new hard`, `new hard 12` | deal another site |
+| `save mine` | write this attempt to mine.cottage in the current folder, replacing any older one |
 | `look`, `help`, `quit` | draw the site again, list the commands, or leave |
 
 If a bolted piece makes the site hopeless, the game says so, and names the latest `restart N` from

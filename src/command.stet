@@ -4,6 +4,10 @@ import ./drawing { piece_letter }
 import ./lot { Direction }
 import ./site { Distance, Slide }
 
+const name_bytes = ascii_set_where(byte => byte is 'a'..='z' | '0'..='9' | '-')
+
+pub type SaveName = Text where 1 <= it.size <= 20 and it.bytes.all(byte => name_bytes.has(byte))
+
 pub type Command =
   | slide(Slide)
   | hint
@@ -12,6 +16,7 @@ pub type Command =
   | restart
   | replay(count: Int?)  // This is "restart N". The count is none if N isn't a whole number.
   | new(level: Level?, number: SiteNumber?)
+  | save(SaveName)
   | look
   | help
   | quit
@@ -20,6 +25,7 @@ pub table Mistake | message: Str {
   unknown_command | "I don't know that command. Try \"a left 2\", or \"help\"."
   bad_distance    | "Say how many squares to slide, from 1 up, as in \"a left 2\"."
   bad_site        | "Choose easy, medium or hard, and a number from 1 up, as in \"new hard 12\"."
+  bad_name        | "Give a name of up to 20 letters, digits or hyphens, as in \"save mine\"."
 }
 
 pub fn parse(line: Str) -> Command {
@@ -36,6 +42,8 @@ pub fn parse(line: Str) -> Command {
     ["new", word] if word.bytes[0].is_digit() => :new(none, parse_number(word))
     ["new", level] => :new(parse_level(level), none)
     ["new", level, number] => :new(parse_level(level), parse_number(number))
+    ["save", name] => :save(parse_name(name))
+    ["save", ..] => fail Mistake.bad_name
     ["help"] | ["?"] => :help
     ["quit"] | ["q"] => :quit
     else => :slide(parse_slide(text.trim()))
@@ -53,6 +61,8 @@ fn parse_number(word: Str) -> SiteNumber {
   number = word.parse_digits(10) else fail Mistake.bad_site
   SiteNumber.of(number) else fail Mistake.bad_site
 }
+
+fn parse_name(word: Str) -> SaveName { SaveName.of(word) else fail Mistake.bad_name }
 
 // Reads "a left 2". The direction may be cut to its first letter, and spaces are optional.
 fn parse_slide(text: Str) -> Slide {

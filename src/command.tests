@@ -50,3 +50,14 @@ test "new takes a level, a number, both or neither" {
   expect parse("new medium 12") == :new(:medium, 12)
   expect parse(each("new tricky", "new 0", "new hard -1", "new 12 hard")) fails :bad_site
 }
+
+test "a save's name is 1 to 20 letters, digits or hyphens, in lower case" {
+  expect parse(" SAVE  My-2nd ") == :save("my-2nd")
+  name = each("-", "0", "z".repeat(20))
+  expect parse("save {name}") == :save(name)
+}
+
+test "any other name is refused" {
+  name = each("", "z".repeat(21), "two words", "a_b", "a.b", "..", "a/b", "é", "a\0")
+  expect parse("save {name}") fails :bad_name
+}

@@ -1,5 +1,7 @@
 // These tests run the real main on a simulated machine.
-import server/scenarios { CommandResult, run_command }
+import server/scenarios {
+  CommandResult, check_all_or_nothing, check_concurrent, read_file, run_command, write_file,
+}
 
 fn with_program(scene: fn()) { scenarios.run(main, autostart: false, scene) }
 
@@ -116,5 +118,56 @@ test "the warning names the same restart after the player has played on" with sc
       A bolted piece is in the way, so this site can't be finished.
       Type "restart 0" to go back to just before it went wrong.
       """
+  })
+}
+
+test "a save has the site and the slides that count, and replaces an older one" with scenarios {
+  with_program(() => {
+    write_file("mine.cottage", "an older save, which is longer than the new one\n")
+    expect replies("--site 1", ["save none", "ad", "bd", "bl", "u", "Save MINE", "ar3"])
+      .contains("Saved 2 slides as \"mine\".")
+    expect read_file("none.cottage") == "cottage easy 1\n"
+    expect read_file("mine.cottage") == "cottage easy 1\na down 1\nb down 1\n"
+  })
+}
+
+test "a save on a full disk says so, and leaves the older one whole" with scenarios {
+  with_program(() => {
+    write_file("mine.cottage", "cottage hard 12\n")
+    scenarios.set_disk_fault(:full)
+    expect replies("--site 1", ["ad", "save mine", "slides"])
+      .ends_with("Can't save \"mine\".\n1. a down 1")
+    expect read_file("mine.cottage") == "cottage hard 12\n"
+  })
+}
+
+test "a save that is cut short leaves the older one or the new one" with scenarios {
+  with_program(() => {
+    write_file("mine.cottage", "cottage hard 12\n")
+
+    // This takes exit code 0 to mean that it saved, but play goes on after a disk error. So the
+    // next test has those, and goes by what the player is told.
+    check_all_or_nothing("--site 1", input: "ad\nsave mine\n", except: [:error])
+  })
+}
+
+test "whichever disk call fails, the reply says which save is there" with scenarios {
+  with_program(() => {
+    write_file("mine.cottage", "cottage hard 12\n")
+    scenarios.set_disk_fault(:error_after(each(0..8)), optional: true)
+    reply = replies("--site 1", ["save mine"]).lines()[0]
+    expect (reply, read_file("mine.cottage")) is ("Can't save \"mine\".", some("cottage hard 12\n"))
+      | ("Saved 0 slides as \"mine\".", some("cottage easy 1\n"))
+  })
+}
+
+test "if two players save under one name at once, one of the saves is left whole" with scenarios {
+  with_program(() => {
+    check_concurrent(
+      "--site 1",
+      "--site 2",
+      first_input: "ad\nbd\nsave mine\n",
+      second_input: "cd\nsave mine\n",
+    )
   })
 }

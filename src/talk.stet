@@ -1,8 +1,9 @@
 // Carries out the player's commands, and words the replies.
-import ./command
+import ./command { SaveName }
 import ./deal { Deal, random_number }
 import ./drawing { draw, piece_letter }
 import ./game { Game }
+import ./saves
 import ./site { Refusal, Site, Slide, is_legal, is_slide, keeps_bolted_pieces }
 
 const help = """
@@ -17,6 +18,7 @@ const help = """
     restart        begin this site again
     restart 5      begin again, and replay your first 5 slides
     new hard 12    deal a site, by level (easy, medium, hard) and number if given
+    save mine      write this attempt to mine.cottage, in the current folder
     look           draw the site again
     help           show this
     quit           leave
@@ -67,6 +69,7 @@ pub fn respond(edit game: Game, line: Str) -> Text? {
       game = Game.new(Deal.new(level else game.deal.level, number else random_number()))
       view(game)
     }
+    :save(name) => save(game, name)
     :look => view(game)
     :help => help
     :quit => none
@@ -106,6 +109,11 @@ fn replay(edit game: Game, wanted: Int?) -> Text {
   } else {
     "Say how many slides to keep, from 0 to {game.slide_count()}."
   }
+}
+
+fn save(game: Game, name: SaveName) -> Text {
+  saves.save(game, name) catch _ { return "Can't save \"{name}\"." }
+  "Saved {count_slides(game.slide_count())} as \"{name}\"."
 }
 
 fn list_slides(game: Game) -> Text {
