@@ -38,6 +38,7 @@ filled with `#`. The terminal has to show UTF-8.
 | `restart 5` | begin again, and replay the first 5 of those slides. The rest are dropped |
 | `new`, `new hard`, `new hard 12` | deal another site |
 | `save mine` | write this attempt to mine.cottage in the current folder, replacing any older one |
+| `load mine` | replace the game with the one in mine.cottage, whose level becomes the current one |
 | `look`, `help`, `quit` | draw the site again, list the commands, or leave |
 
 If a bolted piece makes the site hopeless, the game says so, and names the latest `restart N` from
@@ -45,6 +46,20 @@ which it can still be finished.
 
 A slide counts once, however far it goes. Par is the fewest slides that finish the site: 7 to 11 on
 `easy`, 14 to 22 on `medium`, and 26 to 60 on `hard`.
+
+## Saves
+
+Nothing is saved unless you ask. A name is 1 to 20 letters, digits or hyphens, and capitals are read
+as lower case. If a save fails, any older one stays whole. The file is plain text, so you can swap
+solutions. It has the level and number, and then each slide that counts:
+
+    cottage easy 1
+    a down 1
+    b down 1
+
+You may edit it. Case, extra spaces, blank lines and Windows line ends don't matter, and a slide may
+take any form that you could type. `load` plays each slide through the rules, so they count, and can
+be listed and undone. If there's a problem, it tells you the first, and your game goes on as it was.
 
 ## How far you can trust it
 

@@ -17,6 +17,7 @@ pub type Command =
   | replay(count: Int?)  // This is "restart N". The count is none if N isn't a whole number.
   | new(level: Level?, number: SiteNumber?)
   | save(SaveName)
+  | load(SaveName)
   | look
   | help
   | quit
@@ -43,7 +44,8 @@ pub fn parse(line: Str) -> Command {
     ["new", level] => :new(parse_level(level), none)
     ["new", level, number] => :new(parse_level(level), parse_number(number))
     ["save", name] => :save(parse_name(name))
-    ["save", ..] => fail Mistake.bad_name
+    ["load", name] => :load(parse_name(name))
+    ["save", ..] | ["load", ..] => fail Mistake.bad_name
     ["help"] | ["?"] => :help
     ["quit"] | ["q"] => :quit
     else => :slide(parse_slide(text.trim()))
@@ -55,9 +57,9 @@ pub fn spell(slide: Slide) -> Text {
   "{piece_letter(slide.piece).lower_ascii()} {slide.direction.name} {slide.distance}"
 }
 
-fn parse_level(word: Str) -> Level { Level.from_name(word) else fail Mistake.bad_site }
+pub fn parse_level(word: Str) -> Level { Level.from_name(word) else fail Mistake.bad_site }
 
-fn parse_number(word: Str) -> SiteNumber {
+pub fn parse_number(word: Str) -> SiteNumber {
   number = word.parse_digits(10) else fail Mistake.bad_site
   SiteNumber.of(number) else fail Mistake.bad_site
 }

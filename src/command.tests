@@ -54,10 +54,11 @@ test "new takes a level, a number, both or neither" {
 test "a save's name is 1 to 20 letters, digits or hyphens, in lower case" {
   expect parse(" SAVE  My-2nd ") == :save("my-2nd")
   name = each("-", "0", "z".repeat(20))
-  expect parse("save {name}") == :save(name)
+  expect parse("save {name}") == :save(name) and parse("load {name}") == :load(name)
 }
 
 test "any other name is refused" {
   name = each("", "z".repeat(21), "two words", "a_b", "a.b", "..", "a/b", "é", "a\0")
-  expect parse("save {name}") fails :bad_name
+  verb = each("save", "load")
+  expect parse("{verb} {name}") fails :bad_name
 }

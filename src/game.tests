@@ -1,6 +1,7 @@
 import random
 import ./deal { Level, SiteNumber }
 import ./lot { Direction }
+import ./random_play { random_game }
 
 // Most slides are refused on a crowded site, so a generated list of them would hardly move.
 test "in a long random game, undo restores the site exactly" (level: Level, number: SiteNumber) {
@@ -24,23 +25,6 @@ test "in a long random game, undo restores the site exactly" (level: Level, numb
     game.slide(Slide { piece, direction, distance: rng.between(1, 3) }) catch _ { continue }
     if game.site.pieces[piece].is_bolted() { earlier.clear() } else { earlier.push(before) }
   }
-}
-
-// Returns a game that's been played at random, with undos and restarts.
-fn random_game(level: Level, number: SiteNumber) -> Game {
-  var game = Game.new(Deal.new(level, number)), rng = random.new(number)
-  for _ in 0..rng.below(1_000) {
-    if rng.chance(0.003) { game.restart(rng.between(0, game.slide_count())) }
-    if rng.chance(0.02) {
-      game.undo() catch _ {}
-    }
-
-    piece = rng.below(level.piece_count)
-    direction = Direction.all[rng.below(4)]
-    game.slide(Slide { piece, direction, distance: rng.between(1, 3) }) catch _ {}
-  }
-
-  game
 }
 
 test "a restart can be finished just if it keeps no more than the safe count" (

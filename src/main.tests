@@ -171,3 +171,131 @@ test "if two players save under one name at once, one of the saves is left whole
     )
   })
 }
+
+test "a save is loaded in a later run, and its level becomes the current one" with scenarios {
+  with_program(() => {
+    lines = [
+      "f down 1",
+      "save mine",
+      "e left 2",
+      "c left 2",
+      "undo",
+      "Save MINE",
+      "save",
+      "save ../mine",
+      "save two words",
+      "load aaaaaaaaaaaaaaaaaaaaa",
+      "c left 2",
+    ]
+    expect replies("--level medium --site 1", lines) == """
+      Site 1 (medium)   Slides: 1   Par: 19   Bolted: 0 of 6
+      You slide stair unit F down 1.
+      Saved 1 slide as "mine".
+      Site 1 (medium)   Slides: 2   Par: 19   Bolted: 0 of 6
+      You slide beam E left 2.
+      Site 1 (medium)   Slides: 3   Par: 19   Bolted: 0 of 6
+      You slide beam C left 2.
+      Site 1 (medium)   Slides: 2   Par: 19   Bolted: 0 of 6
+      You take back a slide.
+      Saved 2 slides as "mine".
+      Give a name of up to 20 letters, digits or hyphens, as in "save mine".
+      Give a name of up to 20 letters, digits or hyphens, as in "save mine".
+      Give a name of up to 20 letters, digits or hyphens, as in "save mine".
+      Give a name of up to 20 letters, digits or hyphens, as in "save mine".
+      Site 1 (medium)   Slides: 3   Par: 19   Bolted: 0 of 6
+      You slide beam C left 2.
+      """
+
+    later_lines = ["load mine", "slides", "hint", "undo", "new 2"]
+    expect replies("--level easy --site 1", later_lines) == """
+      Site 1 (medium)   Slides: 2   Par: 19   Bolted: 0 of 6
+      You load "mine", with 2 slides.
+      1. f down 1
+      2. e left 2
+      Try "c left 2". You can finish in 17 slides.
+      Site 1 (medium)   Slides: 1   Par: 19   Bolted: 0 of 6
+      You take back a slide.
+      Site 2 (medium)   Slides: 0   Par: 14   Bolted: 0 of 6
+      """
+  })
+}
+
+test "a save may be edited by hand" with scenarios {
+  with_program(() => {
+    write_file(
+      "by-hand.cottage",
+      "\r\n Cottage  EASY 1\r\nad\r\nB down\r\n\r\nbl1\r\n  d  up  2 \r\ndl3\r\ncu3\r\nar3\r\nau\r\nbd\r\nd down 1",
+    )
+    lines = ["load by-hand", "restart 9"]
+    expect replies("--level easy --site 2", lines) == """
+      Site 1 (easy)   Slides: 10   Par: 10   Bolted: 4 of 4
+      You load "by-hand", with 10 slides.
+      The tower goes up, and the cottage stays put! You took 10 slides.
+      That's par, and it can't be done in fewer. Type "new" for another site.
+      Site 1 (easy)   Slides: 9   Par: 10   Bolted: 3 of 4
+      You begin again and replay 9 slides.
+      """
+  })
+}
+
+test "a load that fails gives its first problem, and play goes on" with scenarios {
+  with_program(() => {
+    write_file("empty.cottage", "")
+    write_file("zero.cottage", "cottage easy 0\n")
+    write_file("undone.cottage", "cottage easy 1\na down 1\n\nundo\n")
+    write_file("cut.cottage", "cottage easy 1\na down 1\na right 1\nnonsense\n")
+    write_file(
+      "lifted.cottage",
+      "cottage easy 1\na down 1\nb down 1\nb left 1\nd up 2\nd left 3\nc up 3\nc down 3\n",
+    )
+    lines = [
+      "c down 1", "load gone", "load empty", "load zero", "load undone", "load cut", "load lifted",
+      "slides", "look",
+    ]
+    expect replies("--level easy --site 2", lines) == """
+      Site 2 (easy)   Slides: 1   Par: 9   Bolted: 0 of 4
+      You slide stair unit C down 1.
+      Can't read "gone".
+      Can't load "empty": it isn't a saved game.
+      Can't load "zero": it isn't a saved game.
+      Can't load "undone": line 4 isn't a slide.
+      Can't load "cut": line 3 is refused.
+      No: stair unit A would cut the cottage off from the street.
+      Can't load "lifted": line 8 is refused.
+      No: stair unit C is bolted down for good.
+      1. c down 1
+      Site 2 (easy)   Slides: 1   Par: 9   Bolted: 0 of 4
+      """
+  })
+}
+
+test "a hopeless save gets the warning, and a folder can be neither saved over nor loaded"
+    with scenarios {
+  with_program(() => {
+    write_file(
+      "stuck.cottage",
+      "cottage medium 2\nb left 1\nc up 3\ne right 1\nc down 3\ne up 2\ne right 1\nb right 1\nc left 1\ne down 2\n",
+    )
+    write_file("taken.cottage/keep.txt", "a folder has this name\n")
+    lines = ["load stuck", "save taken", "load taken", "restart 7", "hint"]
+    expect replies("--level easy --site 1", lines) == """
+      Site 2 (medium)   Slides: 9   Par: 14   Bolted: 2 of 6
+      You load "stuck", with 9 slides.
+      A bolted piece is in the way, so this site can't be finished.
+      Type "restart 7" to go back to just before it went wrong.
+      Can't save "taken".
+      Can't read "taken".
+      Site 2 (medium)   Slides: 7   Par: 14   Bolted: 0 of 6
+      You begin again and replay 7 slides.
+      Try "d right 1". You can finish in 7 slides.
+      """
+  })
+}
+
+test "a byte order mark is ignored, and bytes that are not UTF-8 only spoil their line"
+    with scenarios {
+  with_program(() => {
+    write_file("odd.cottage", concat(["\u{feff}cottage easy 1\nad\nbd", [0xff], "\n"]))
+    expect replies("--site 2", ["load odd"]) == "Can't load \"odd\": line 3 isn't a slide."
+  })
+}

@@ -1,7 +1,15 @@
 // Keeps an attempt in a plain text file, which players may edit and swap.
 import io
 import ./command { SaveName }
+import ./deal { Deal }
 import ./game { Game }
+import ./site { Refusal, Site, Slide }
+
+pub type CannotLoad =
+  | unreadable
+  | not_a_save
+  | not_a_slide(line_number: Int)
+  | refused(line_number: Int, site: Site, slide: Slide, refusal: Refusal)
 
 // If this fails, any older save stays whole.
 pub fn save(game: Game, name: SaveName) {
@@ -11,6 +19,8 @@ pub fn save(game: Game, name: SaveName) {
     if contents_of(name) != text { fail error }
   }
 }
+
+pub fn load(name: SaveName) -> Game { decode(contents_of(name) else fail CannotLoad.unreadable) }
 
 // Returns none if the file is missing or unreadable.
 fn contents_of(name: SaveName) -> Text? {
@@ -27,4 +37,30 @@ fn encode(game: Game) -> Text {
   var text = "cottage {game.deal.level.name} {game.deal.number}\n"
   for slide in game.history { text.add("{command.spell(slide)}\n") }
   text
+}
+
+// Deals the site again and plays each slide through the rules, so nothing in the text is trusted.
+fn decode(text: Str) -> Game {
+  lines = text.lines()
+  top = lines.find_where(line => not line.trim().is_empty()) else fail CannotLoad.not_a_save
+  var game = Game.new(deal_named(lines[top]) else fail CannotLoad.not_a_save)
+  for at in top + 1..lines.size {
+    if lines[at].trim().is_empty() { continue }
+    slide = slide_on(lines[at]) else fail CannotLoad.not_a_slide(at + 1)
+    game.slide(slide) catch refusal { fail CannotLoad.refused(at + 1, game.site, slide, refusal) }
+  }
+
+  game
+}
+
+// Reads "cottage easy 1".
+fn deal_named(line: Str) -> Deal? {
+  text = line.lower_ascii()
+  ["cottage", level, number] = text.words().list() else return none
+  Deal.new(command.parse_level(level), command.parse_number(number)) catch _ { none }
+}
+
+fn slide_on(line: Str) -> Slide? {
+  typed = command.parse(line) catch _ { return none }
+  if typed is :slide(slide) { slide } else { none }
 }

@@ -19,6 +19,7 @@ const help = """
     restart 5      begin again, and replay your first 5 slides
     new hard 12    deal a site, by level (easy, medium, hard) and number if given
     save mine      write this attempt to mine.cottage, in the current folder
+    load mine      replace this game with the one in mine.cottage
     look           draw the site again
     help           show this
     quit           leave
@@ -37,7 +38,7 @@ pub fn welcome(game: Game) -> Text {
 // Returns the reply to a line, or none if the player has quit.
 pub fn respond(edit game: Game, line: Str) -> Text? {
   // Whatever the player types, a bolted piece stays put, unless they ask for a fresh start.
-  claim command.parse(line) returns :restart | :replay(_) | :new(_, _)
+  claim command.parse(line) returns :restart | :replay(_) | :new(_, _) | :load(_)
     or keeps_bolted_pieces(old game.site.pieces, game.site.pieces)
 
   // The slide that was read is the one that's judged and made.
@@ -51,7 +52,12 @@ pub fn respond(edit game: Game, line: Str) -> Text? {
   }
 
   // Asking for a hint, looking or mistyping never costs them anything.
-  claim command.parse(line) returns :slide(_) | :undo | :restart | :replay(_) | :new(_, _)
+  claim command.parse(line) returns :slide(_)
+      | :undo
+      | :restart
+      | :replay(_)
+      | :new(_, _)
+      | :load(_)
     or identical(game, old game)
 
   wanted = command.parse(line) catch mistake { return mistake.message }
@@ -70,6 +76,7 @@ pub fn respond(edit game: Game, line: Str) -> Text? {
       view(game)
     }
     :save(name) => save(game, name)
+    :load(name) => load(edit game, name)
     :look => view(game)
     :help => help
     :quit => none
@@ -114,6 +121,22 @@ fn replay(edit game: Game, wanted: Int?) -> Text {
 fn save(game: Game, name: SaveName) -> Text {
   saves.save(game, name) catch _ { return "Can't save \"{name}\"." }
   "Saved {count_slides(game.slide_count())} as \"{name}\"."
+}
+
+fn load(edit game: Game, name: SaveName) -> Text {
+  game = saves.load(name) catch problem {
+    reason = match problem {
+      :unreadable => return "Can't read \"{name}\"."
+      :not_a_save => "it isn't a saved game."
+      :not_a_slide(line_number) => "line {line_number} isn't a slide."
+      :refused(line_number, site, slide, refusal) =>
+        "line {line_number} is refused.\n{explain(site, slide, refusal)}"
+    }
+
+    return "Can't load \"{name}\": {reason}"
+  }
+
+  "{view(game)}\nYou load \"{name}\", with {count_slides(game.slide_count())}.{outlook(game)}"
 }
 
 fn list_slides(game: Game) -> Text {

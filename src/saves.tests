@@ -1,0 +1,36 @@
+import ./deal { Level, SiteNumber }
+import ./random_play { random_game }
+
+test "a save gives back exactly that game" (level: Level, number: SiteNumber) {
+  game = random_game(level, number)
+  loaded = decode(encode(game))
+  expect loaded.deal.level == level and loaded.deal.number == number
+  expect loaded.site == game.site and loaded.history == game.history
+  expect loaded.safe_count == game.safe_count
+}
+
+test "the first line that isn't blank has to name a site, and nothing else" {
+  heading = each(
+    " \t",
+    "ad",
+    "cottage",
+    "cottage easy",
+    "cottage 1",
+    "cottage 1 easy",
+    "cottage tricky 1",
+    "cottage easy -1",
+    "cottage easy 9223372036854775808",
+    "cottage easy 1 ad",
+    "new easy 1",
+  )
+  expect decode("\n{heading}\nad\n") fails :not_a_save
+}
+
+test "each later line has to be a slide, and blank lines are counted" {
+  line = each("look", "u", "q", "restart 0", "save x", "load x", "cottage easy 1", "ad0", "ad bd")
+  expect decode("\r\n \ncottage easy 1\n\n{line}\nz up\n") fails :not_a_slide(5)
+}
+
+test "a piece that the site doesn't have is refused by the rules" {
+  expect decode("cottage easy 1\nz up\nundo") fails :refused(2, _, _, :no_such_piece)
+}
