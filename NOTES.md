@@ -35,7 +35,9 @@ None.
 - `restart N` takes digits alone, so `+3` and `1,000` are refused. Counts are printed the same way,
   as in `Saved 100000 slides`.
 - `save` replaces an older save, and `load` the game in play, without asking.
-- A save counts as made once the file holds it, even if the disk then fails to confirm that.
+- A save counts as made once it has replaced the older one, even if the disk then fails to confirm it.
+- A save has to be a plain file. A link can't be saved over, and only loads if it leads to another
+  save in the same folder.
 - A load reports the problem on the earliest line. Bytes that aren't UTF-8 only spoil their own line,
   and a byte order mark at the start is ignored.
 - A hint is free, and doesn't make the slide.
@@ -45,6 +47,6 @@ None.
 - Commands ignore case. An empty line draws the site again, and `h`, `u`, `?` and `q` stand for
   `hint`, `undo`, `help` and `quit`.
 - The end of the input ends the game, as `quit` does, and nothing is saved.
-- A line may be of any length, and is held in memory whole.
+- A line or a save may be of any length, and is held in memory whole.
 - If the input can't be read, the program says so and exits with 1. If the output can't be written,
   it plays on until `quit` or the end of the input, and then says so and exits with 101.

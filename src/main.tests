@@ -133,11 +133,12 @@ test "a save has the site and the slides that count, and replaces an older one" 
 
 test "a save on a full disk says so, and leaves the older one whole" with scenarios {
   with_program(() => {
-    write_file("mine.cottage", "cottage hard 12\n")
+    older = each("cottage hard 12\n", "cottage easy 1\na down 1\n")
+    write_file("mine.cottage", older)
     scenarios.set_disk_fault(:full)
     expect replies("--site 1", ["ad", "save mine", "slides"])
       .ends_with("Can't save \"mine\".\n1. a down 1")
-    expect read_file("mine.cottage") == "cottage hard 12\n"
+    expect read_file("mine.cottage") == older
   })
 }
 

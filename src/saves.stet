@@ -14,9 +14,10 @@ pub type CannotLoad =
 // If this fails, any older save stays whole.
 pub fn save(game: Game, name: SaveName) {
   text = encode(game)
+  older = stat_of(name)
   io.save(path_of(name), text) catch error {
     // Its last step, which syncs the folder, can fail after the new save has replaced the old.
-    if contents_of(name) != text { fail error }
+    if stat_of(name) == older or contents_of(name) != text { fail error }
   }
 }
 
@@ -24,11 +25,14 @@ pub fn load(name: SaveName) -> Game { decode(contents_of(name) else fail CannotL
 
 // Returns none if the file is missing or unreadable.
 fn contents_of(name: SaveName) -> Text? {
-  path = path_of(name)
-  stat = try (io.stat(path) catch _ { none })
+  stat = try stat_of(name)
   if stat.kind is not :file { return none }  // Reading a named pipe would hang the game.
-  contents = io.read(path) catch _ { return none }
+  contents = io.read(path_of(name)) catch _ { return none }
   contents.utf8_lossy()
+}
+
+fn stat_of(name: SaveName) -> io.Stat? {
+  io.stat(path_of(name)) catch _ { none }
 }
 
 fn path_of(name: SaveName) -> Path { "./{name}.cottage" }
