@@ -35,11 +35,11 @@ None.
 - `restart N` takes digits alone, so `+3` and `1,000` are refused. Counts are printed the same way,
   as in `Saved 100000 slides`.
 - `save` replaces an older save, and `load` the game in play, without asking.
-- A save counts as made once it has replaced the older one, even if the disk then fails to confirm it.
+- A save counts as made once it has replaced the older one, even if the disk can't confirm that.
 - A save has to be a plain file. A link can't be saved over, and only loads if it leads to another
   save in the same folder.
-- A load reports the problem on the earliest line. Bytes that aren't UTF-8 only spoil their own line,
-  and a byte order mark at the start is ignored.
+- A load reports the problem on the earliest line. Bytes that aren't UTF-8 only spoil their own
+  line, and a byte order mark at the start is ignored.
 - A hint is free, and doesn't make the slide.
 - `new` keeps the current level unless it's given one, and picks a number up to 99,999 unless it's
   given one. A site's number, or a distance, above 2^63 - 1 is refused as a typing mistake.

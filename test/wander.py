@@ -24,6 +24,7 @@ class Player:
     def __init__(self, level, number):
         self.site, self.plan, self.par = deal(level, number)
         self.start = pieces(self.site)
+        self.slides = []  # Each slide that counts, as it's listed.
         self.history = []  # Each slide's letter, and the pieces as they were before it.
         self.safe_count = None  # Once the site is hopeless, how many slides came before that.
 
@@ -68,6 +69,7 @@ class Player:
 
         self.history.append((letter, before))
         reply = self.send(command, {**before, letter: places[-1]})
+        self.slides.append(command.lower() + " (bolted)" * is_bolted(self.site, self.plan, letter))
         if self.is_finished():
             extra = len(self.history) - self.par
             assert extra >= 0
@@ -92,11 +94,38 @@ class Player:
             seen["undo refused"] += 1
         else:
             assert self.send("undo", self.history.pop()[1]) == "You take back a slide.\n"
+            self.slides.pop()
             seen["undone"] += 1
 
     def restart(self):
-        self.history, self.safe_count = [], None
+        self.history, self.slides, self.safe_count = [], [], None
         self.send("restart", self.start)
+
+    def replay(self, count):
+        expected = self.history[count][1] if count < len(self.history) else pieces(self.site)
+        del self.history[count:], self.slides[count:]
+        if self.safe_count is not None and count <= self.safe_count:
+            self.safe_count = None
+            seen["rescued"] += 1
+        reply = self.send(f"restart {count}", expected)
+        self.check_news(reply, f"You begin again and replay {self.count()}.\n")
+
+    def save_and_load(self):
+        assert self.send("save it", pieces(self.site)) == f'Saved {self.count()} as "it".\n'
+        deal("easy", 99)
+        reply = self.send("load it", pieces(self.site))
+        self.check_news(reply, f'You load "it", with {self.count()}.\n')
+        seen["loaded"] += 1
+
+    def count(self):
+        return "1 slide" if len(self.history) == 1 else f"{len(self.history)} slides"
+
+    def check_news(self, reply, usual):
+        """Checks the end of the reply to a replay or a load, and the slides that then count."""
+        assert reply == (usual if self.safe_count is None else self.warning()), reply
+        lines = [f"{n}. {slide}\n" for n, slide in enumerate(self.slides, 1)]
+        lines = lines or ["No slides yet.\n"]
+        assert ask(b"slides", lines[-1]) == lines
 
     def hint(self):
         """Returns the slide and how many are left, or none if the player has been warned."""
@@ -112,6 +141,7 @@ class Player:
 
 def wander(level, number):
     player, rng = Player(level, number), random.Random(number)
+    keeper = random.Random(f"{level} {number}")
     for _ in range(150):
         if player.is_finished():
             player.restart()
@@ -130,6 +160,15 @@ def wander(level, number):
         else:
             player.restart()
 
+        # These have their own dice, so that they come between the moves above.
+        roll = keeper.random()
+        if player.is_finished():
+            continue
+        if roll < 0.02:
+            player.replay(keeper.randint(0, len(player.history)))
+        elif roll < 0.05:
+            player.save_and_load()
+
     # Wherever that has left the pieces, the hints finish the site in as many slides as they say.
     if player.is_finished() or not player.hint():
         player.restart()
@@ -144,5 +183,6 @@ for level in ["easy", "medium", "hard"]:
     for number in range(1, 11):
         wander(level, number)
 leave()
-for event in ["refused", "bolted", "warned", "finished", "undone", "undo refused"]:
+EVENTS = ["refused", "bolted", "warned", "finished", "undone", "undo refused", "rescued", "loaded"]
+for event in EVENTS:
     assert seen[event] >= 10, f"the games hardly tried this: {event}"
