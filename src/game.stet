@@ -16,6 +16,7 @@ pub type Game {
   claim leads_to(@deal.start, @history, @site)
   // So the deal's survey, which hints and "hopeless" come from, still applies to it.
   claim has_same_plan(@site, @deal.survey.surveyed)
+  claim is_last_hope(@deal.start, @history, @safe_count)
   claim every method except [restart] { keeps_bolted_pieces((old self).site.pieces, @site.pieces) }
   claim every method { identical(@deal, (old self).deal) }
 
@@ -25,6 +26,7 @@ pub fn Game.new(take deal: Deal) -> Game {
   claim identical(result.deal, old deal) and result.site == result.deal.start
   claim result.slide_count() == 0
 
+  proof site.has_hope(deal.start, deal.solution)
   Game { site: deal.start, deal, history: [], safe_count: 0 }
 }
 
@@ -47,12 +49,17 @@ pub fn Game.slide(edit self, slide: Slide) {
   claim if succeeds { @history == old @history + [slide] }
   claim @slide_count() == (old self).slide_count() + if succeeds { 1 } else { 0 }
 
+  spec before = @site
+  proof is_safe_so_far(@deal.start, @history, @safe_count, @site)
   @site.slide(slide)
   @history.push(slide)
+  proof site.only_bolts_end_hope(before, slide, @site)
 
   // Any slide can be undone unless it bolts a piece, so no other kind can make the site hopeless.
   is_fatal = @site.pieces[slide.piece].is_bolted() and @deal.survey.solve(@site) is none
+  prove is_hopeless(@site) == (is_hopeless(before) or is_fatal)
   if @safe_count == @history.size - 1 and not is_fatal { @safe_count += 1 }
+  proof after_push(@deal.start, old @history, before, slide, @site, old @safe_count, @safe_count)
 }
 
 // Slides the last piece back. That goes through the rules too, so it can't lift a bolted piece.
@@ -88,19 +95,28 @@ pub fn Game.undo(edit self) {
 
   _ = @history.pop()
   @safe_count = min(@safe_count, @history.size)
+  proof after_pop(@deal.start, old @history, old @safe_count)
 }
 
 // Gives up this attempt, and begins another on the same deal with the first `count` of its slides.
 pub fn Game.restart(edit self, count: Size = 0) {
   require count <= @history.size
   claim @history == (old @history)[..count]
+  claim never panics
   claim if count == 0 { @site == @deal.start }
 
+  // The restart that the warning names can be finished, and no later one can.
+  claim is_hopeless(@site) == (count > old @safe_count)
+
+  proof site.has_hope(@deal.start, @deal.solution)
   kept = copy @history[..count]
   @site = @deal.start
   @history.clear()
   @safe_count = 0
-  for slide in kept {
+  for at, slide in kept {
+    invariant @history == kept[..at] and identical(@deal, (old self).deal)
+
+    proof site.stops_at(@deal.start, old @history, at, @site, old @site)
     @slide(slide) catch _ { panic("a slide that was allowed is allowed again") }
   }
 }
@@ -119,11 +135,73 @@ pub fn Game.solve(self) -> List<Slide>? {
   slides
 }
 
+// The site can be finished after any number of these slides up to `count`, and after no more.
+spec fn is_last_hope(start: Site, slides: [Slide], count: Int) -> Bool {
+  0 <= count <= slides.size and every kept in 0..slides.size + 1 {
+    every reached: Site {
+      if leads_to(start, slides[..kept], reached) { is_hopeless(reached) == (kept > count) }
+    }
+  }
+}
+
+proof fn is_safe_so_far(start: Site, slides: [Slide], count: Int, now: Site) {
+  require is_last_hope(start, slides, count), leads_to(start, slides, now)
+  claim is_hopeless(now) == (count < slides.size)
+
+  prove leads_to(start, slides[..slides.size], now)
+}
+
+proof fn after_push(
+  start: Site,
+  slides: [Slide],
+  before: Site,
+  slide: Slide,
+  after: Site,
+  count: Int,
+  next: Int,
+) {
+  require is_last_hope(start, slides, count)
+  require leads_to(start, slides, before), is_slide(before, slide, after)
+  require next == if is_hopeless(after) { count } else { slides.size + 1 }
+  claim is_last_hope(start, slides + [slide], next)
+
+  longer = slides + [slide]
+  site.only_bolts_end_hope(before, slide, after)
+  prove slides[..slides.size] == slides and longer[..slides.size] == slides
+  prove leads_to(start, longer, after)
+  prove every kept in 0..longer.size + 1 {
+    every reached: Site {
+      if leads_to(start, longer[..kept], reached) { is_hopeless(reached) == (kept > next) }
+    }
+  } by {
+    if kept == longer.size {
+      site.has_one_end(start, longer, after, reached)
+    } else {
+      prove longer[..kept] == slides[..kept]
+    }
+  }
+}
+
+proof fn after_pop(start: Site, slides: [Slide], count: Int) {
+  require slides.size > 0, is_last_hope(start, slides, count)
+  claim is_last_hope(start, slides[..slides.size - 1], min(count, slides.size - 1))
+
+  prove every kept in 0..slides.size { slides[..slides.size - 1][..kept] == slides[..kept] }
+}
+
 // The rest of this file says what would let the player down, and that it never happens.
 
 // Nobody finishes in fewer slides than par.
 pub proof fn par_is_never_beaten(game: Game) {
   claim if game.site.is_finished() { game.slide_count() >= game.deal.par() }
+}
+
+// A save only needs the deal and the slides, since they decide where every piece stands.
+pub proof fn slides_decide_the_site(game: Game, other: Game) {
+  require other.deal.start == game.deal.start, other.history == game.history
+  claim other.site == game.site
+
+  site.has_one_end(game.deal.start, game.history, game.site, other.site)
 }
 
 // A site isn't hopeless as it's dealt, so a restart always helps.

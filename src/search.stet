@@ -8,9 +8,9 @@ part proofs/survey, proofs/encoding, proofs/rules, proofs/lawful, proofs/way_bac
 
 import ./lot { Direction, Lot, Square, is_ground, leads_out, share_a_side, starts_at_door }
 import ./site {
-  Piece, Site, Slide, can_go_back, can_step, covers, has_its_shape, has_outcome, has_room,
-  has_same_plan, is_free_of_others, is_hopeless, is_lawful, is_move, is_outcome, is_shifted,
-  is_slide, is_solution, is_steps_away, leads_to, stands_like, stays_clear, steps_from,
+  Piece, Sequence, Site, Slide, can_go_back, can_step, covers, has_hope, has_its_shape, has_outcome,
+  has_room, has_same_plan, is_free_of_others, is_hopeless, is_lawful, is_move, is_outcome,
+  is_shifted, is_slide, is_solution, is_steps_away, leads_to, stands_like, stays_clear, steps_from,
   takes_at_least,
 }
 
@@ -111,7 +111,7 @@ pub fn Survey.solve(self, site: Site) -> List<Slide>? {
   proved require has_same_plan(site, @surveyed)
   claim never panics
   claim if result is some(slides) {
-    is_solution(site, slides) and takes_at_least(site, slides.size)
+    is_solution(site, slides) and takes_at_least(site, slides.size) and not is_hopeless(site)
   } else {
     is_hopeless(site) and not has_found(self, site)
   }
@@ -143,6 +143,7 @@ pub fn Survey.solve(self, site: Site) -> List<Slide>? {
   }
 
   proof ends_finished(self, site, slides)
+  proof has_hope(site, slides)
   slides
 }
 

@@ -286,8 +286,11 @@ pub spec fn is_solution(start: Site, slides: [Slide]) -> Bool {
   }
 }
 
+// Unlike a List, this may be of any length, so a proof can always make it one slide longer.
+pub spec data Sequence { slides: [Slide] }
+
 pub spec fn is_hopeless(site: Site) -> Bool {
-  every slides: List<Slide> { not is_solution(site, slides) }
+  every sequence: Sequence { not is_solution(site, sequence.slides) }
 }
 
 pub spec fn takes_at_least(site: Site, count: Int) -> Bool {

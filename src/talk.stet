@@ -60,6 +60,28 @@ pub fn respond(edit game: Game, line: Str) -> Text? {
       | :load(_)
     or identical(game, old game)
 
+  // A restart keeps just the slides that were asked for, or else changes nothing.
+  claim if command.parse(line) returns :replay(asked) {
+    if asked is some(count) and 0 <= count <= (old game).slide_count() {
+      game.history == (old game.history)[..count] and identical(game.deal, old game.deal)
+    } else {
+      identical(game, old game)
+    }
+  }
+
+  // A load that fails changes nothing, and one that works gives the game that was read.
+  claim if command.parse(line) returns :load(name) {
+    if saves.load returned _ {
+      any saves.load(from) returned loaded { from == name and identical(game, loaded) }
+    } else {
+      identical(game, old game)
+    }
+  }
+
+  // Nothing is saved unasked, or under another name.
+  claim before saves.save(_, name) { command.parse(line) returns :save(asked) and asked == name }
+  claim never uses files except [files.read, saves.save]
+
   wanted = command.parse(line) catch mistake { return mistake.message }
   match wanted {
     :slide(slide) => play(edit game, slide)

@@ -8,18 +8,31 @@ proof fn bounds_solutions(survey: Survey, site: Site) {
   claim every slides: List<Slide> {
     if is_solution(site, slides) { is_within(survey, site, slides.size) }
   } by {
-    prove every end: Site {
-      if leads_to(site, slides, end)
-          and (every piece in end.pieces { piece.squares == piece.foundation }) {
-        is_within(survey, site, slides.size)
-      }
-    } by {
-      keeps_plan(site, slides, end)
-      describes_same_plan(survey.board, survey.surveyed, end)
-      prove end.pieces.map(piece => bits(piece.squares))
-        == end.pieces.map(piece => bits(piece.foundation))
-      traces_back(survey, site, slides, end, 0)
+    bounds_solution(survey, site, slides)
+  }
+
+  claim every sequence: Sequence {
+    if is_solution(site, sequence.slides) { has_found(survey, site) }
+  } by {
+    bounds_solution(survey, site, sequence.slides)
+  }
+}
+
+proof fn bounds_solution(survey: Survey, site: Site, slides: [Slide]) {
+  require has_same_plan(site, survey.surveyed)
+  claim if is_solution(site, slides) { is_within(survey, site, slides.size) }
+
+  prove every end: Site {
+    if leads_to(site, slides, end)
+        and (every piece in end.pieces { piece.squares == piece.foundation }) {
+      is_within(survey, site, slides.size)
     }
+  } by {
+    keeps_plan(site, slides, end)
+    describes_same_plan(survey.board, survey.surveyed, end)
+    prove end.pieces.map(piece => bits(piece.squares))
+      == end.pieces.map(piece => bits(piece.foundation))
+    traces_back(survey, site, slides, end, 0)
   }
 }
 

@@ -95,6 +95,64 @@ proof fn drops_first(start: Site, slides: [Slide], next: Site, end: Site) {
   }
 }
 
+pub proof fn has_hope(site: Site, slides: [Slide]) {
+  require is_solution(site, slides)
+  claim not is_hopeless(site)
+
+  prove is_solution(site, Sequence { slides }.slides)
+}
+
+// No slide rescues a hopeless site, and only one that bolts a piece can make a site hopeless.
+pub proof fn only_bolts_end_hope(before: Site, slide: Slide, after: Site) {
+  require is_slide(before, slide, after)
+  claim if is_hopeless(before) { is_hopeless(after) }
+  claim if is_hopeless(after) and not after.pieces[slide.piece].is_bolted() { is_hopeless(before) }
+
+  stays_hopeless(before, slide, after)
+  if not after.pieces[slide.piece].is_bolted() {
+    can_be_undone(after, slide)
+    stays_hopeless(after, slide.reversed(), before)
+  }
+}
+
+proof fn stays_hopeless(before: Site, slide: Slide, after: Site) {
+  require is_slide(before, slide, after)
+  claim if is_hopeless(before) { is_hopeless(after) }
+
+  prove every rest: Sequence {
+    if is_hopeless(before) { not is_solution(after, rest.slides) }
+  } by {
+    whole = Sequence { slides: [slide] + rest.slides }
+    prove not is_solution(before, whole.slides)
+    prove every end: Site {
+      if leads_to(after, rest.slides, end) { leads_to(before, whole.slides, end) }
+    } by {
+      adds_first(before, slide, after, rest.slides, end)
+    }
+  }
+}
+
+proof fn adds_first(start: Site, first: Slide, next: Site, slides: [Slide], end: Site) {
+  require is_slide(start, first, next)
+  claim if leads_to(next, slides, end) { leads_to(start, [first] + slides, end) }
+  decreases slides.size
+
+  longer = [first] + slides
+  if slides.last() is some(last) {
+    earlier = slides[..slides.size - 1]
+    prove longer[..longer.size - 1] == [first] + earlier
+    prove every before: Site {
+      if leads_to(next, earlier, before) and is_slide(before, last, end) {
+        leads_to(start, longer, end)
+      }
+    } by {
+      adds_first(start, first, next, earlier, before)
+    }
+  } else {
+    prove leads_to(start, longer[..0], start)
+  }
+}
+
 // Whatever site this slide came from, the reverse slide leads back to it and to no other.
 pub proof fn can_be_undone(now: Site, slide: Slide) {
   spec back = slide.reversed()
