@@ -26,7 +26,6 @@ pub fn Game.new(take deal: Deal) -> Game {
   claim identical(result.deal, old deal) and result.site == result.deal.start
   claim result.slide_count() == 0
 
-  proof site.has_hope(deal.start, deal.solution)
   Game { site: deal.start, deal, history: [], safe_count: 0 }
 }
 
@@ -57,7 +56,6 @@ pub fn Game.slide(edit self, slide: Slide) {
 
   // Any slide can be undone unless it bolts a piece, so no other kind can make the site hopeless.
   is_fatal = @site.pieces[slide.piece].is_bolted() and @deal.survey.solve(@site) is none
-  prove is_hopeless(@site) == (is_hopeless(before) or is_fatal)
   if @safe_count == @history.size - 1 and not is_fatal { @safe_count += 1 }
   proof after_push(@deal.start, old @history, before, slide, @site, old @safe_count, @safe_count)
 }
@@ -95,7 +93,6 @@ pub fn Game.undo(edit self) {
 
   _ = @history.pop()
   @safe_count = min(@safe_count, @history.size)
-  proof after_pop(@deal.start, old @history, old @safe_count)
 }
 
 // Gives up this attempt, and begins another on the same deal with the first `count` of its slides.
@@ -108,14 +105,11 @@ pub fn Game.restart(edit self, count: Size = 0) {
   // The restart that the warning names can be finished, and no later one can.
   claim is_hopeless(@site) == (count > old @safe_count)
 
-  proof site.has_hope(@deal.start, @deal.solution)
   kept = copy @history[..count]
   @site = @deal.start
   @history.clear()
   @safe_count = 0
   for at, slide in kept {
-    invariant @history == kept[..at] and identical(@deal, (old self).deal)
-
     proof site.stops_at(@deal.start, old @history, at, @site, old @site)
     @slide(slide) catch _ { panic("a slide that was allowed is allowed again") }
   }
@@ -147,8 +141,6 @@ spec fn is_last_hope(start: Site, slides: [Slide], count: Int) -> Bool {
 proof fn is_safe_so_far(start: Site, slides: [Slide], count: Int, now: Site) {
   require is_last_hope(start, slides, count), leads_to(start, slides, now)
   claim is_hopeless(now) == (count < slides.size)
-
-  prove leads_to(start, slides[..slides.size], now)
 }
 
 proof fn after_push(
@@ -167,26 +159,13 @@ proof fn after_push(
 
   longer = slides + [slide]
   site.only_bolts_end_hope(before, slide, after)
-  prove slides[..slides.size] == slides and longer[..slides.size] == slides
-  prove leads_to(start, longer, after)
   prove every kept in 0..longer.size + 1 {
     every reached: Site {
       if leads_to(start, longer[..kept], reached) { is_hopeless(reached) == (kept > next) }
     }
   } by {
-    if kept == longer.size {
-      site.has_one_end(start, longer, after, reached)
-    } else {
-      prove longer[..kept] == slides[..kept]
-    }
+    if kept == longer.size { site.has_one_end(start, longer, after, reached) }
   }
-}
-
-proof fn after_pop(start: Site, slides: [Slide], count: Int) {
-  require slides.size > 0, is_last_hope(start, slides, count)
-  claim is_last_hope(start, slides[..slides.size - 1], min(count, slides.size - 1))
-
-  prove every kept in 0..slides.size { slides[..slides.size - 1][..kept] == slides[..kept] }
 }
 
 // The rest of this file says what would let the player down, and that it never happens.

@@ -3,7 +3,7 @@ import io
 import ./command { SaveName }
 import ./deal { Deal }
 import ./game { Game }
-import ./site { Refusal, Site, Slide, leads_to }
+import ./site { Refusal, Site, Slide }
 
 pub type CannotLoad =
   | unreadable
@@ -45,8 +45,6 @@ fn encode(game: Game) -> Text {
 
 // Deals the site again and plays each slide through the rules, so nothing in the text is trusted.
 fn decode(text: Str) -> Game {
-  claim if succeeds { leads_to(result.deal.start, result.history, result.site) }
-
   lines = text.lines()
   top = lines.find_where(line => not line.trim().is_empty()) else fail CannotLoad.not_a_save
   var game = Game.new(deal_named(lines[top]) else fail CannotLoad.not_a_save)

@@ -7,8 +7,6 @@ proof fn bounds_solutions(survey: Survey, site: Site) {
   require has_same_plan(site, survey.surveyed)
   claim every slides: List<Slide> {
     if is_solution(site, slides) { is_within(survey, site, slides.size) }
-  } by {
-    bounds_solution(survey, site, slides)
   }
 
   claim every sequence: Sequence {

@@ -98,8 +98,6 @@ proof fn drops_first(start: Site, slides: [Slide], next: Site, end: Site) {
 pub proof fn has_hope(site: Site, slides: [Slide]) {
   require is_solution(site, slides)
   claim not is_hopeless(site)
-
-  prove is_solution(site, Sequence { slides }.slides)
 }
 
 // No slide rescues a hopeless site, and only one that bolts a piece can make a site hopeless.
@@ -110,6 +108,7 @@ pub proof fn only_bolts_end_hope(before: Site, slide: Slide, after: Site) {
 
   stays_hopeless(before, slide, after)
   if not after.pieces[slide.piece].is_bolted() {
+    // A loose piece can slide back, so the same argument runs the other way.
     can_be_undone(after, slide)
     stays_hopeless(after, slide.reversed(), before)
   }
@@ -123,7 +122,6 @@ proof fn stays_hopeless(before: Site, slide: Slide, after: Site) {
     if is_hopeless(before) { not is_solution(after, rest.slides) }
   } by {
     whole = Sequence { slides: [slide] + rest.slides }
-    prove not is_solution(before, whole.slides)
     prove every end: Site {
       if leads_to(after, rest.slides, end) { leads_to(before, whole.slides, end) }
     } by {
@@ -140,7 +138,6 @@ proof fn adds_first(start: Site, first: Slide, next: Site, slides: [Slide], end:
   longer = [first] + slides
   if slides.last() is some(last) {
     earlier = slides[..slides.size - 1]
-    prove longer[..longer.size - 1] == [first] + earlier
     prove every before: Site {
       if leads_to(next, earlier, before) and is_slide(before, last, end) {
         leads_to(start, longer, end)
@@ -148,8 +145,6 @@ proof fn adds_first(start: Site, first: Slide, next: Site, slides: [Slide], end:
     } by {
       adds_first(start, first, next, earlier, before)
     }
-  } else {
-    prove leads_to(start, longer[..0], start)
   }
 }
 
