@@ -85,10 +85,21 @@ be listed and undone. If there's a problem, it tells you the first, and your gam
   played through the rules before it's used, and that check is proved never to fail.
 - Every piece starts loose, and par is within its level's range.
 
+**Proved** of keeping an attempt (src/game.stet):
+- The game keeps the number that the warning gives. A restart with that many slides, or fewer, can
+  be finished, and one with more can't. Putting that number in the warning is only tested.
+- No file, however it's edited, gives a site that allowed slides couldn't reach from a dealt one.
+- The deal and the slides that count decide where every piece stands.
+
 **Proved** of each line, once it has been read as a command (src/talk.stet):
-- Only `restart` and `new` can lift a bolted piece.
+- Only `restart`, `restart N`, `new` and `load` can lift a bolted piece.
 - The slide that was read is the one that's judged, made and counted.
-- Only a slide, `undo`, `restart` or `new` changes the game. A hint or a typing mistake never does.
+- Only those four, a slide or `undo` changes the game. A hint, a list, a save or a typing mistake
+  never does.
+- `restart N` keeps the deal and just the first N slides. Unless N is from 0 to the count, it
+  changes nothing.
+- A load that fails changes nothing in the game.
+- Only `save` writes a file.
 
 **Only tested:**
 - That dealing and searching end. Dealing tries random plans until one suits, which took at most
@@ -96,11 +107,18 @@ be listed and undone. If there's a problem, it tells you the first, and your gam
 - That laying out a random plan, and asking whether its solution moves her path, can't crash.
 - That a level and a number always give the same site. test/same_sites.py pins 103 of each level.
 - That no one path stays clear all through a deal's solution.
+- That loading a save gives back exactly that game. Writing the file and reading it are tested on
+  random games.
+- That a save that fails leaves the older one whole. It's tried with a full or failing disk, a kill,
+  a power cut, and two players saving at once.
+- That 100,000 slides list, restart, save and load within seconds (test/long_attempt.py). On hard
+  site 12, each took under half a second.
 - The rest of what lies between the game and the player: reading commands, choosing and wording
-  replies (such as why a slide is refused, or when to warn that a site is hopeless), and the
-  drawing. Two scripts play the built program and check the rules again from its drawings.
-  test/play.py follows the hints through 93 sites, and test/wander.py plays 30 at random, with
-  refusals, undos and restarts. test/bad_streams.py gives it an unreadable input and a full disk.
+  replies (such as why a slide or a file is refused, which slides are marked as bolted, or when to
+  warn that a site is hopeless), and the drawing. Two scripts play the built program and check the
+  rules again from its drawings. test/play.py follows the hints through 93 sites, and
+  test/wander.py plays 30 at random, with refusals, undos, restarts, saves and loads.
+  test/bad_streams.py gives it an unreadable input and a full disk.
 
 The search is also compared with a plain one, from every reachable position of 3 drawn sites, 8 easy
 ones, 8 medium and 5 hard.

@@ -10,6 +10,7 @@ const help = """
   Slide each piece onto its foundation, which has the same letter in lower case.
   A piece that stops there is bolted down (#), and never moves again.
   The cottage /^\\ needs a path (░) to the street, even in the middle of a slide.
+  If a bolted piece makes the site hopeless, you're told how far to go back.
 
     a left 2       slide A two squares: up, down, left or right ("al2" for short)
     hint           suggest the next slide of a shortest solution
@@ -18,7 +19,7 @@ const help = """
     restart        begin this site again
     restart 5      begin again, and replay your first 5 slides
     new hard 12    deal a site, by level (easy, medium, hard) and number if given
-    save mine      write this attempt to mine.cottage, in the current folder
+    save mine      write this attempt to the text file mine.cottage in this folder
     load mine      replace this game with the one in mine.cottage
     look           draw the site again
     help           show this

@@ -156,3 +156,9 @@ test "new deals another site, at the same level unless it's told otherwise" {
   Random.below.answer_next(41)
   expect say(edit game, ["new"]).contains("Site 42 (medium)")
 }
+
+test "help covers keeping an attempt" {
+  var game = first_site()
+  usage = each("slides", "restart 5", "save mine", "load mine")
+  expect say(edit game, ["help"]).contains("\n  {usage}  ")
+}
