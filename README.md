@@ -92,8 +92,8 @@ be listed and undone. If there's a problem, it tells you the first, and your gam
 - The deal and the slides that count decide where every piece stands.
 
 **Proved** of each line, once it has been read as a command (src/talk.stet):
-- Only `restart`, `restart N`, `new` and `load` can lift a bolted piece.
 - The slide that was read is the one that's judged, made and counted.
+- Only `restart`, `restart N`, `new` and `load` can lift a bolted piece.
 - Only those four, a slide or `undo` changes the game. A hint, a list, a save or a typing mistake
   never does.
 - `restart N` keeps the deal and just the first N slides. Unless N is from 0 to the count, it
