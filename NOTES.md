@@ -12,22 +12,28 @@ None.
 4. Every site that I'm dealt can be finished, and its par is the fewest slides that do it.
 5. A slide that breaks none of these rules is never refused, and one that's refused changes nothing.
 6. Following the hints finishes the site, and I'm only told that it's hopeless when it is.
-7. Undo gives me back exactly the site that I had before my last slide, unless that bolted a piece.
+7. Undo gives me back exactly the site that I had before the last part of a slide that I typed,
+   unless that bolted a piece.
 8. A level and a number always give the same site.
 9. Loading what I saved gives back exactly that game, with its count and what I can undo.
 10. No file, however it's edited, gives me a site that allowed slides couldn't reach, and a load
     that fails changes nothing.
 11. The restart that the warning names can always be finished, and no later one can.
 12. Nothing is saved unless I ask, and a save that fails leaves any older one whole.
+13. The same route gets the same count, however I split its slides.
+14. The count is always the number of slides that `slides` lists.
 
 ## Other rules that a player would notice
 - The street runs along the whole front of the lot. She walks up, down, left and right, never
   diagonally, and may cross empty foundations. Pieces can't go out into the street, or turn.
 - "Even briefly" is strict. While a piece moves from one square to the next it stands on both, so it
   can't close her last path in the same step that opens another.
-- A piece bolts itself as soon as a slide ends with it exactly on its own foundation. Sliding across
-  doesn't bolt it.
-- A slide that's undone doesn't count, so it isn't listed, replayed or saved.
+- A piece bolts itself as soon as a slide, or any typed part of one, ends with it exactly on its own
+  foundation. Sliding across doesn't bolt it.
+- A slide or a part that's undone doesn't count, so it isn't listed, replayed or saved.
+- A joined slide keeps its parts through `restart N`, `save` and `load`, so `undo` still takes back
+  one part afterwards (rule 9).
+- If a joined slide makes the site hopeless, the warning's restart drops all of it (rule 11).
 - A slide that's blocked partway is refused whole. It doesn't stop short.
 - Every piece starts loose, and no one path stays clear all through the dealt solution.
 - The player is told as soon as bolting a piece makes the site hopeless, and may still slide the rest.
