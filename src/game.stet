@@ -1,5 +1,6 @@
 // One player's attempt at one deal.
 import ./deal { Deal, finishes }
+import ./joining { are_first_slides, carries_on, count_of, is_whole, join, joins_last }
 import ./site {
   Site, Slide, has_same_plan, is_hopeless, is_legal, is_outcome, is_slide, is_solution,
   keeps_bolted_pieces, leads_to, takes_at_least,
@@ -8,7 +9,9 @@ import ./site {
 pub type Game {
   pub readonly deal: Deal,
   pub readonly site: Site,
-  pub readonly history: List<Slide>,  // The slides that count.
+  // The slides that count, in the parts that were typed, since those are what undo takes back.
+  pub readonly history: List<Slide>,
+  count: Size,  // How many slides those parts make up.
   // The most of those slides that a restart can keep, and still leave the site finishable.
   pub readonly safe_count: Size,
 }
@@ -16,6 +19,7 @@ pub type Game {
   claim leads_to(@deal.start, @history, @site)
   // So the deal's survey, which hints and "hopeless" come from, still applies to it.
   claim has_same_plan(@site, @deal.survey.surveyed)
+  claim @count == count_of(@history)
   claim is_last_hope(@deal.start, @history, @safe_count)
   claim every method except [restart] { keeps_bolted_pieces((old self).site.pieces, @site.pieces) }
   claim every method { identical(@deal, (old self).deal) }
@@ -26,41 +30,43 @@ pub fn Game.new(take deal: Deal) -> Game {
   claim identical(result.deal, old deal) and result.site == result.deal.start
   claim result.slide_count() == 0
 
-  Game { site: deal.start, deal, history: [], safe_count: 0 }
+  Game { site: deal.start, deal, history: [], count: 0, safe_count: 0 }
 }
 
-pub fn Game.slide_count(self) -> Size { @history.size }
+pub fn Game.slide_count(self) -> Size { @count }
 
-// A bolted piece never slides again, so it was bolted by the last slide that it made.
-pub fn Game.bolted_at(self, at: Size) -> Bool {
-  require at < @history.size
+// Returns the slides that count, each with its parts joined.
+pub fn Game.slides(self) -> List<Slide> { join(@history) }
 
-  piece = @history[at].piece
-  @site.pieces[piece].is_bolted() and not @history[at + 1..].any(later => later.piece == piece)
-}
-
-// A slide counts once, however far it goes, and one that's refused doesn't count.
+// A slide that joins the last one adds nothing to the count, and nor does one that's refused.
 pub fn Game.slide(edit self, slide: Slide) {
   claim succeeds == is_legal(old @site.lot, old @site.pieces, slide)
   claim if succeeds { is_outcome(old @site.pieces, slide, @site.pieces) }
   claim if fails { identical(self, old self) }
   claim @site.lot == old @site.lot
   claim if succeeds { @history == old @history + [slide] }
-  claim @slide_count() == (old self).slide_count() + if succeeds { 1 } else { 0 }
+  claim @count == old @count + if succeeds and not carries_on(old @history, slide) { 1 } else { 0 }
 
   spec before = @site
   proof is_safe_so_far(@deal.start, @history, @safe_count, @site)
+  was_safe = @safe_count == @count
   @site.slide(slide)
+  if not joins_last(@history, slide) { @count += 1 }
   @history.push(slide)
   proof site.only_bolts_end_hope(before, slide, @site)
 
   // Any slide can be undone unless it bolts a piece, so no other kind can make the site hopeless.
   is_fatal = @site.pieces[slide.piece].is_bolted() and @deal.survey.solve(@site) is none
-  if @safe_count == @history.size - 1 and not is_fatal { @safe_count += 1 }
+
+  // A restart keeps whole slides, so it has to drop any parts that a fatal one has joined.
+  if was_safe {
+    @safe_count = if is_fatal { @count - 1 } else { @count }
+  }
+
   proof after_push(@deal.start, old @history, before, slide, @site, old @safe_count, @safe_count)
 }
 
-// Slides the last piece back. That goes through the rules too, so it can't lift a bolted piece.
+// Takes back the last part. That goes through the rules too, so it can't lift a bolted piece.
 pub fn Game.undo(edit self) {
   claim never panics
   claim if (old @history).last() is some(last) {
@@ -82,7 +88,9 @@ pub fn Game.undo(edit self) {
   }
 
   claim if fails { identical(self, old self) }
-  claim @slide_count() == (old self).slide_count() - if succeeds { 1 } else { 0 }
+  claim if succeeds and (old @history).last() is some(last) {
+    @count == old @count - if carries_on(@history, last) { 0 } else { 1 }
+  }
 
   last = @history.last() else fail CannotUndo.no_slides
   proof site.can_be_undone(@site, last)
@@ -92,24 +100,26 @@ pub fn Game.undo(edit self) {
   }
 
   _ = @history.pop()
-  @safe_count = min(@safe_count, @history.size)
+  if not joins_last(@history, last) { @count -= 1 }
+  @safe_count = min(@safe_count, @count)
 }
 
 // Gives up this attempt, and begins another on the same deal with the first `count` of its slides.
 pub fn Game.restart(edit self, count: Size = 0) {
-  require count <= @history.size
-  claim @history == (old @history)[..count]
+  require count <= @slide_count()
+  claim are_first_slides(@history, count, old @history)
   claim never panics
   claim if count == 0 { @site == @deal.start }
 
   // The restart that the warning names can be finished, and no later one can.
   claim is_hopeless(@site) == (count > old @safe_count)
 
-  kept = copy @history[..count]
+  parts = replace(edit @history, [])
   @site = @deal.start
-  @history.clear()
+  @count = 0
   @safe_count = 0
-  for at, slide in kept {
+  for at, slide in parts {
+    if @count == count and not joins_last(@history, slide) { break }
     proof site.stops_at(@deal.start, old @history, at, @site, old @site)
     @slide(slide) catch _ { panic("a slide that was allowed is allowed again") }
   }
@@ -129,11 +139,17 @@ pub fn Game.solve(self) -> List<Slide>? {
   slides
 }
 
-// The site can be finished after any number of these slides up to `count`, and after no more.
-spec fn is_last_hope(start: Site, slides: [Slide], count: Int) -> Bool {
-  0 <= count <= slides.size and every kept in 0..slides.size + 1 {
+// The site can be finished all through the first `count` slides, and at the end of no later one.
+spec fn is_last_hope(start: Site, parts: [Slide], count: Int) -> Bool {
+  0 <= count <= count_of(parts) and every kept in 0..parts.size + 1 {
     every reached: Site {
-      if leads_to(start, slides[..kept], reached) { is_hopeless(reached) == (kept > count) }
+      if leads_to(start, parts[..kept], reached) {
+        if count_of(parts[..kept]) <= count {
+          not is_hopeless(reached)
+        } else {
+          is_hopeless(reached) or not is_whole(parts, kept)
+        }
+      }
     }
   }
 }

@@ -37,6 +37,7 @@ fn stat_of(name: SaveName) -> io.Stat? {
 
 fn path_of(name: SaveName) -> Path { "./{name}.cottage" }
 
+// Each part has its own line, so that undo takes back the same after a load.
 fn encode(game: Game) -> Text {
   var text = "cottage {game.deal.level.name} {game.deal.number}\n"
   for slide in game.history { text.add("{command.spell(slide)}\n") }

@@ -6,7 +6,7 @@ test "a save gives back exactly that game" (level: Level, number: SiteNumber) {
   loaded = decode(encode(game))
   expect loaded.deal.level == level and loaded.deal.number == number
   expect loaded.site == game.site and loaded.history == game.history
-  expect loaded.safe_count == game.safe_count
+  expect loaded.safe_count == game.safe_count and loaded.slide_count() == game.slide_count()
 }
 
 test "the first line that isn't blank has to name a site, and nothing else" {

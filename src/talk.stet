@@ -3,6 +3,7 @@ import ./command { SaveName }
 import ./deal { Deal, random_number }
 import ./drawing { draw, piece_letter }
 import ./game { Game }
+import ./joining { are_first_slides, carries_on }
 import ./saves
 import ./site { Refusal, Site, Slide, is_legal, is_slide, keeps_bolted_pieces }
 
@@ -46,7 +47,8 @@ pub fn respond(edit game: Game, line: Str) -> Text? {
   claim if command.parse(line) returns :slide(slide) {
     if is_legal(old game.site.lot, old game.site.pieces, slide) {
       is_slide(old game.site, slide, game.site)
-        and game.slide_count() == (old game).slide_count() + 1
+        and game.slide_count()
+          == (old game).slide_count() + if carries_on(old game.history, slide) { 0 } else { 1 }
     } else {
       identical(game, old game)
     }
@@ -64,7 +66,8 @@ pub fn respond(edit game: Game, line: Str) -> Text? {
   // A restart keeps just the slides that were asked for, or else changes nothing.
   claim if command.parse(line) returns :replay(asked) {
     if asked is some(count) and 0 <= count <= (old game).slide_count() {
-      game.history == (old game.history)[..count] and identical(game.deal, old game.deal)
+      are_first_slides(game.history, count, old game.history)
+        and identical(game.deal, old game.deal)
     } else {
       identical(game, old game)
     }
@@ -165,13 +168,20 @@ fn load(edit game: Game, name: SaveName) -> Text {
 fn list_slides(game: Game) -> Text {
   if game.history.is_empty() { return "No slides yet." }
 
+  slides = game.slides()
   var lines = List<Text>()
-  for at, slide in game.history {
-    mark = if game.bolted_at(at) { " (bolted)" } else { "" }
+  for at, slide in slides {
+    mark = if bolted_at(game.site, slides, at) { " (bolted)" } else { "" }
     lines.push("{at + 1}. {command.spell(slide)}{mark}")
   }
 
   lines.join("\n")
+}
+
+// A bolted piece never slides again, so it was bolted by the last slide that it made.
+fn bolted_at(site: Site, slides: [Slide], at: Size) -> Bool {
+  piece = slides[at].piece
+  site.pieces[piece].is_bolted() and not slides[at + 1..].any(later => later.piece == piece)
 }
 
 fn hint(game: Game) -> Text {

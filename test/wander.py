@@ -10,6 +10,7 @@ from rules import STEPS, attempt, can_walk_out, is_bolted, name, pieces, trail
 from terminal import ask, deal, leave, outlines, panels, squares
 
 HOPELESS = "A bolted piece is in the way, so this site can't be finished.\n"
+Part = collections.namedtuple("Part", "letter direction distance bolts before")
 seen = collections.Counter()
 
 
@@ -20,12 +21,16 @@ def borders(panel, marks):
     return {(a, b) for a, b in pairs if b in panel and owners[a] != owners[b]}
 
 
+def listed(parts):
+    last, distance = parts[-1], sum(part.distance for part in parts)
+    return f"{last.letter.lower()} {last.direction} {distance}" + " (bolted)" * last.bolts
+
+
 class Player:
     def __init__(self, level, number):
         self.site, self.plan, self.par = deal(level, number)
         self.start = pieces(self.site)
-        self.slides = []  # Each slide that counts, as it's listed.
-        self.history = []  # Each slide's letter, and the pieces as they were before it.
+        self.history = []  # Each slide that counts, as a list of the parts that were typed.
         self.safe_count = None  # Once the site is hopeless, how many slides came before that.
 
     def warning(self):
@@ -67,9 +72,14 @@ class Player:
             seen["refused"] += 1
             return
 
-        self.history.append((letter, before))
+        bolts = places[-1] == squares(self.plan, letter.lower())
+        part = Part(letter, direction, distance, bolts, before)
+        if self.history and self.history[-1][-1][:2] == (letter, direction):
+            self.history[-1].append(part)
+            seen["joined"] += 1
+        else:
+            self.history.append([part])
         reply = self.send(command, {**before, letter: places[-1]})
-        self.slides.append(command.lower() + " (bolted)" * is_bolted(self.site, self.plan, letter))
         if self.is_finished():
             extra = len(self.history) - self.par
             assert extra >= 0
@@ -89,21 +99,25 @@ class Player:
     def undo(self):
         if not self.history:
             assert self.send("undo", pieces(self.site)) == "There's no slide to take back.\n"
-        elif is_bolted(self.site, self.plan, self.history[-1][0]):
+        elif self.history[-1][-1].bolts:
             assert self.send("undo", pieces(self.site)).startswith("That slide bolted")
             seen["undo refused"] += 1
         else:
-            assert self.send("undo", self.history.pop()[1]) == "You take back a slide.\n"
-            self.slides.pop()
+            part = self.history[-1].pop()
+            if self.history[-1]:
+                seen["part undone"] += 1
+            else:
+                self.history.pop()
+            assert self.send("undo", part.before) == "You take back a slide.\n"
             seen["undone"] += 1
 
     def restart(self):
-        self.history, self.slides, self.safe_count = [], [], None
+        self.history, self.safe_count = [], None
         self.send("restart", self.start)
 
     def replay(self, count):
-        expected = self.history[count][1] if count < len(self.history) else pieces(self.site)
-        del self.history[count:], self.slides[count:]
+        expected = self.history[count][0].before if count < len(self.history) else pieces(self.site)
+        del self.history[count:]
         if self.safe_count is not None and count <= self.safe_count:
             self.safe_count = None
             seen["rescued"] += 1
@@ -123,7 +137,7 @@ class Player:
     def check_news(self, reply, usual):
         """Checks the end of the reply to a replay or a load, and the slides that then count."""
         assert reply == (usual if self.safe_count is None else self.warning()), reply
-        lines = [f"{n}. {slide}\n" for n, slide in enumerate(self.slides, 1)]
+        lines = [f"{n}. {listed(parts)}\n" for n, parts in enumerate(self.history, 1)]
         lines = lines or ["No slides yet.\n"]
         assert ask(b"slides", lines[-1]) == lines
 
@@ -184,5 +198,6 @@ for level in ["easy", "medium", "hard"]:
         wander(level, number)
 leave()
 EVENTS = ["refused", "bolted", "warned", "finished", "undone", "undo refused", "rescued", "loaded"]
+EVENTS += ["joined", "part undone"]
 for event in EVENTS:
     assert seen[event] >= 10, f"the games hardly tried this: {event}"
