@@ -36,6 +36,38 @@ test "a restart can be finished just if it keeps no more than the safe count" (
   var again = copy game
   for count in reverse 0..=game.slide_count() {
     again.restart(count)
+    expect again.slides() == game.slides()[..count]
     expect (again.solve() is not none) == (count <= game.safe_count)
+  }
+}
+
+test "the same route gets the same slides and count, however it's split" (
+  level: Level,
+  number: SiteNumber,
+) {
+  game = random_game(level, number)
+  expect game.slides().size == game.slide_count()
+
+  var whole = Game.new(game.deal), split = Game.new(game.deal)
+  for slide in game.slides() {
+    whole.slide(slide)
+    split.slide_by_squares(slide)
+  }
+
+  for other in [whole, split] {
+    expect other.site == game.site and other.slides() == game.slides()
+    expect other.slide_count() == game.slide_count() and other.safe_count == game.safe_count
+  }
+}
+
+// Goes a square at a time, but steps over the piece's foundation, where a stop would bolt it.
+fn Game.slide_by_squares(edit self, slide: Slide) {
+  var left = slide.distance
+  while left > 0 {
+    piece = @site.pieces[slide.piece]
+    is_home_next = piece.squares[0].moved(slide.direction) == piece.foundation[0]
+    distance = if is_home_next { min(2, left) } else { 1 }
+    @slide(Slide { ..slide, distance })
+    left -= distance
   }
 }

@@ -104,6 +104,14 @@ test "the player is told as soon as a bolted piece makes the site hopeless" {
   expect say(edit game, ["hint"]) == hopeless
 }
 
+test "the warning's restart drops the whole of a joined slide that went wrong" {
+  var game = Game.new(Deal.new(:easy, 24))
+  expect say(edit game, ["du", "dd", "du", "du"])
+    .ends_with("Type \"restart 2\" to go back to just before it went wrong.")
+  expect say(edit game, ["restart 3", "hint"]).contains("Type \"restart 2\"")
+  expect say(edit game, ["restart 2", "hint"]).ends_with("You can finish in 7 slides.")
+}
+
 test "undo takes back slides as far as the last piece that was bolted down" {
   var game = first_site()
   expect say(edit game, ["undo"]) == "There's no slide to take back."
