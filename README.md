@@ -32,10 +32,10 @@ filled with `#`. The terminal has to show UTF-8.
 |-|-|
 | `d up 2`, or `du2` | slide piece D two squares `up`, `down`, `left` or `right`. With no number it goes one |
 | `hint` | see the next slide of a shortest solution |
-| `undo` | take back a slide, unless it bolted a piece down |
+| `undo` | take back the last slide or part that you typed, unless it bolted a piece down |
 | `slides` | list the slides that count, and see which of them bolted a piece |
 | `restart` | begin this site again |
-| `restart 5` | begin again, and replay the first 5 of those slides. The rest are dropped |
+| `restart 5` | begin again, and replay the first 5 of those slides, each one whole. The rest are dropped |
 | `new`, `new hard`, `new hard 12` | deal another site |
 | `save mine` | write this attempt to mine.cottage in the current folder, replacing any older one |
 | `load mine` | replace the game with the one in mine.cottage, whose level becomes the current one |
@@ -44,22 +44,31 @@ filled with `#`. The terminal has to show UTF-8.
 If a bolted piece makes the site hopeless, the game says so, and names the latest `restart N` from
 which it can still be finished.
 
-A slide counts once, however far it goes. Par is the fewest slides that finish the site: 7 to 11 on
-`easy`, 14 to 22 on `medium`, and 26 to 60 on `hard`.
+A slide counts once, however far it goes and however you type it. If it moves the same piece in the
+same direction as the last slide that counts, it **joins** that one, and the count doesn't go up. So
+`d left` and then `d left 2` are listed as `d left 3`, and `undo` then leaves `d left 1`. Only
+another slide that counts keeps two apart. Each part is judged by itself, so one that stops on the
+foundation bolts the piece. A hint's number includes the slide that it suggests, even if that would
+join your last.
+
+Par is the fewest slides that finish the site: 7 to 11 on `easy`, 14 to 22 on `medium`, and 26 to 60
+on `hard`.
 
 ## Saves
 
 Nothing is saved unless you ask. A name is 1 to 20 letters, digits or hyphens, and capitals are read
 as lower case. If a save fails, any older one stays whole. The file is plain text, so you can swap
-solutions. It has the level and number, and then each slide that counts:
+solutions. It has the level and number, and then each slide that counts, with a line for each part
+that you typed:
 
     cottage easy 1
     a down 1
     b down 1
 
 You may edit it. Case, extra spaces, blank lines and Windows line ends don't matter, and a slide may
-take any form that you could type. `load` plays each slide through the rules, so they count, and can
-be listed and undone. If there's a problem, it tells you the first, and your game goes on as it was.
+take any form that you could type. `load` plays each slide through the rules, so they count and join,
+and can be listed and undone. If there's a problem, it tells you the first, and your game goes on as
+it was.
 
 ## How far you can trust it
 

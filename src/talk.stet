@@ -12,6 +12,8 @@ const help = """
   A piece that stops there is bolted down (#), and never moves again.
   The cottage /^\\ needs a path (░) to the street, even in the middle of a slide.
   If a bolted piece makes the site hopeless, you're told how far to go back.
+  A slide of the same piece in the same direction joins your last one: the two
+  count as one, and undo takes back only the last part that you typed.
 
     a left 2       slide A two squares: up, down, left or right ("al2" for short)
     hint           suggest the next slide of a shortest solution

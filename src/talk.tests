@@ -187,3 +187,8 @@ test "help covers keeping an attempt" {
   usage = each("slides", "restart 5", "save mine", "load mine")
   expect say(edit game, ["help"]).contains("\n  {usage}  ")
 }
+
+test "help says that slides join" {
+  var game = first_site()
+  expect say(edit game, ["help"]).contains("same piece in the same direction joins your last one")
+}
