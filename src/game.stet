@@ -1,6 +1,8 @@
 // One player's attempt at one deal.
 import ./deal { Deal, finishes }
-import ./joining { are_first_slides, carries_on, count_of, is_whole, join, joins_last }
+import ./joining {
+  are_first_slides, carries_on, count_of, is_whole, join, joined, joins_last, route,
+}
 import ./site {
   Site, Slide, has_same_plan, is_hopeless, is_legal, is_outcome, is_slide, is_solution,
   keeps_bolted_pieces, leads_to, takes_at_least,
@@ -36,7 +38,15 @@ pub fn Game.new(take deal: Deal) -> Game {
 pub fn Game.slide_count(self) -> Size { @count }
 
 // Returns the slides that count, each with its parts joined.
-pub fn Game.slides(self) -> List<Slide> { join(@history) }
+pub fn Game.slides(self) -> List<Slide> {
+  claim result == joined(@history) and result.size == @slide_count()
+
+  // Typing them as they're listed would give this very site.
+  claim leads_to(@deal.start, result, @site)
+
+  proof joining.joined_leads_there_too(@deal.start, @history, @site)
+  join(@history)
+}
 
 // A slide that joins the last one adds nothing to the count, and nor does one that's refused.
 pub fn Game.slide(edit self, slide: Slide) {
@@ -102,6 +112,7 @@ pub fn Game.undo(edit self) {
   _ = @history.pop()
   if not joins_last(@history, last) { @count -= 1 }
   @safe_count = min(@safe_count, @count)
+  proof after_pop(@deal.start, old @history, @site, old @site, old @safe_count)
 }
 
 // Gives up this attempt, and begins another on the same deal with the first `count` of its slides.
@@ -119,6 +130,8 @@ pub fn Game.restart(edit self, count: Size = 0) {
   @count = 0
   @safe_count = 0
   for at, slide in parts {
+    invariant @history == parts[..at] and @count <= count
+
     if @count == count and not joins_last(@history, slide) { break }
     proof site.stops_at(@deal.start, old @history, at, @site, old @site)
     @slide(slide) catch _ { panic("a slide that was allowed is allowed again") }
@@ -154,33 +167,84 @@ spec fn is_last_hope(start: Site, parts: [Slide], count: Int) -> Bool {
   }
 }
 
-proof fn is_safe_so_far(start: Site, slides: [Slide], count: Int, now: Site) {
-  require is_last_hope(start, slides, count), leads_to(start, slides, now)
-  claim is_hopeless(now) == (count < slides.size)
+proof fn is_safe_so_far(start: Site, parts: [Slide], count: Int, now: Site) {
+  require is_last_hope(start, parts, count), leads_to(start, parts, now)
+  claim is_hopeless(now) == (count < count_of(parts))
 }
 
 proof fn after_push(
   start: Site,
-  slides: [Slide],
+  parts: [Slide],
   before: Site,
   slide: Slide,
   after: Site,
   count: Int,
   next: Int,
 ) {
-  require is_last_hope(start, slides, count)
-  require leads_to(start, slides, before), is_slide(before, slide, after)
-  require next == if is_hopeless(after) { count } else { slides.size + 1 }
-  claim is_last_hope(start, slides + [slide], next)
+  spec longer = parts + [slide]
 
-  longer = slides + [slide]
+  require is_last_hope(start, parts, count)
+  require leads_to(start, parts, before), is_slide(before, slide, after)
+  require next
+    == if is_hopeless(before) {
+      count
+    } else {
+      count_of(longer) - if is_hopeless(after) { 1 } else { 0 }
+    }
+
+  claim is_last_hope(start, longer, next)
+
+  is_safe_so_far(start, parts, count, before)
   site.only_bolts_end_hope(before, slide, after)
   prove every kept in 0..longer.size + 1 {
     every reached: Site {
-      if leads_to(start, longer[..kept], reached) { is_hopeless(reached) == (kept > next) }
+      if leads_to(start, longer[..kept], reached) {
+        if count_of(longer[..kept]) <= next {
+          not is_hopeless(reached)
+        } else {
+          is_hopeless(reached) or not is_whole(longer, kept)
+        }
+      }
     }
   } by {
-    if kept == longer.size { site.has_one_end(start, longer, after, reached) }
+    joining.count_grows(longer, kept)
+    if kept == longer.size {
+      site.has_one_end(start, longer, after, reached)
+    } else {
+      prove longer[..kept] == parts[..kept]
+      joining.count_grows(parts, kept)
+    }
+  }
+}
+
+proof fn after_pop(start: Site, parts: [Slide], before: Site, now: Site, count: Int) {
+  require parts.size > 0
+
+  spec shorter = parts[..parts.size - 1]
+  spec last = parts[parts.size - 1]
+  spec next = min(count, count_of(shorter))
+
+  require is_last_hope(start, parts, count), leads_to(start, shorter, before)
+  require is_slide(before, last, now), not now.pieces[last.piece].is_bolted()
+
+  claim is_last_hope(start, shorter, next)
+
+  is_safe_so_far(start, parts, count, now)
+  site.only_bolts_end_hope(before, last, now)
+  prove every kept in 0..shorter.size + 1 {
+    every reached: Site {
+      if leads_to(start, shorter[..kept], reached) {
+        if count_of(shorter[..kept]) <= next {
+          not is_hopeless(reached)
+        } else {
+          is_hopeless(reached) or not is_whole(shorter, kept)
+        }
+      }
+    }
+  } by {
+    prove shorter[..kept] == parts[..kept]
+    joining.count_grows(shorter, kept)
+    if kept == shorter.size { site.has_one_end(start, shorter, before, reached) }
   }
 }
 
@@ -189,6 +253,17 @@ proof fn after_push(
 // Nobody finishes in fewer slides than par.
 pub proof fn par_is_never_beaten(game: Game) {
   claim if game.site.is_finished() { game.slide_count() >= game.deal.par() }
+
+  joining.joined_leads_there_too(game.deal.start, game.history, game.site)
+}
+
+// The same route gets the same count, however the player splits its slides.
+pub proof fn splitting_is_free(game: Game, other: Game) {
+  require route(game.history) == route(other.history)
+  claim game.slide_count() == other.slide_count()
+
+  joining.counts_like_its_route(game.history)
+  joining.counts_like_its_route(other.history)
 }
 
 // A save only needs the deal and the slides, since they decide where every piece stands.

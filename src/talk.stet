@@ -168,7 +168,12 @@ fn load(edit game: Game, name: SaveName) -> Text {
 }
 
 fn list_slides(game: Game) -> Text {
-  if game.history.is_empty() { return "No slides yet." }
+  lines = slide_lines(game)
+  if lines.is_empty() { "No slides yet." } else { lines.join("\n") }
+}
+
+fn slide_lines(game: Game) -> List<Text> {
+  claim result.size == game.slide_count()
 
   slides = game.slides()
   var lines = List<Text>()
@@ -177,7 +182,7 @@ fn list_slides(game: Game) -> Text {
     lines.push("{at + 1}. {command.spell(slide)}{mark}")
   }
 
-  lines.join("\n")
+  lines
 }
 
 // A bolted piece never slides again, so it was bolted by the last slide that it made.

@@ -239,6 +239,85 @@ proof fn retraces(before: [Piece], slide: Slide, after: [Piece], steps: Int) {
   }
 }
 
+// No slide is as long as the largest lot is wide.
+pub proof fn is_short(before: Site, slide: Slide, after: Site) {
+  require is_slide(before, slide, after)
+  claim slide.distance < 7
+
+  from = before.pieces[slide.piece].squares[0]
+  to = after.pieces[slide.piece].squares[0]
+  prove is_ground(before.lot, from) and is_ground(after.lot, to)
+  prove is_steps_away(from, slide.direction, slide.distance, to)
+}
+
+// Two slides of one piece in one direction can be made as one.
+pub proof fn adds_up(
+  before: Site,
+  first: Slide,
+  middle: Site,
+  second: Slide,
+  after: Site,
+  whole: Slide,
+) {
+  require is_slide(before, first, middle), is_slide(middle, second, after)
+  require first.piece == second.piece == whole.piece
+  require first.direction == second.direction == whole.direction
+  require whole.distance == first.distance + second.distance
+  claim is_slide(before, whole, after)
+
+  prove is_outcome(before.pieces, whole, after.pieces)
+  prove every step in 0..whole.distance { can_step(before.lot, before.pieces, whole, step) } by {
+    if step < first.distance {
+      steps_alike(before, first, whole, step)
+    } else {
+      steps_on(before, first, middle, second, whole, step - first.distance)
+    }
+  }
+}
+
+proof fn steps_alike(site: Site, slide: Slide, other: Slide, step: Int) {
+  require slide.piece == other.piece, slide.direction == other.direction
+  require can_step(site.lot, site.pieces, slide, step)
+  claim can_step(site.lot, site.pieces, other, step)
+}
+
+proof fn steps_on(
+  before: Site,
+  first: Slide,
+  middle: Site,
+  second: Slide,
+  whole: Slide,
+  step: Int,
+) {
+  require is_slide(before, first, middle), can_step(middle.lot, middle.pieces, second, step)
+  require first.piece == second.piece == whole.piece
+  require first.direction == second.direction == whole.direction
+  claim can_step(before.lot, before.pieces, whole, first.distance + step)
+
+  covers_on(before.pieces, first, middle.pieces, second, whole, step)
+  covers_on(before.pieces, first, middle.pieces, second, whole, step + 1)
+  prove every square: Square {
+    is_free_of_others(middle.pieces, first.piece, square)
+      == is_free_of_others(before.pieces, first.piece, square)
+  }
+}
+
+proof fn covers_on(
+  before: [Piece],
+  first: Slide,
+  middle: [Piece],
+  second: Slide,
+  whole: Slide,
+  steps: Int,
+) {
+  require first.piece < before.size, is_outcome(before, first, middle)
+  require first.piece == second.piece == whole.piece
+  require first.direction == second.direction == whole.direction
+  claim every square: Square {
+    covers(middle, second, steps, square) == covers(before, whole, first.distance + steps, square)
+  }
+}
+
 // The rules take no notice of a piece's kind.
 pub proof fn stands_like(site: Site, pieces: [Piece]) {
   require pieces.size == site.pieces.size,

@@ -1,0 +1,69 @@
+// Facts about joined slides that other proofs use.
+part of joining
+
+// The count never falls as parts are added, and it rises with one that begins a slide.
+pub proof fn count_grows(parts: [Slide], kept: Int) {
+  require 0 <= kept <= parts.size
+  claim count_of(parts[..kept]) <= count_of(parts)
+  claim if kept < parts.size and is_whole(parts, kept) { count_of(parts[..kept]) < count_of(parts) }
+  decreases parts.size
+
+  if kept < parts.size { count_grows(parts[..parts.size - 1], kept) }
+}
+
+pub proof fn counts_like_its_route(parts: [Slide]) {
+  claim count_of(route(parts)) == count_of(parts)
+  claim every next: Slide { carries_on(route(parts), next) == carries_on(parts, next) }
+  decreases parts.size
+
+  if parts.last() is some(last) {
+    earlier = parts[..parts.size - 1]
+    counts_like_its_route(earlier)
+    steps_count_once(route(earlier), last, last.distance)
+  }
+}
+
+proof fn steps_count_once(earlier: [Slide], slide: Slide, count: Int) {
+  require count >= 1
+
+  spec longer = earlier + steps_of(slide, count)
+  claim count_of(longer) == count_of(earlier) + if carries_on(earlier, slide) { 0 } else { 1 }
+  claim longer.last() == Slide { ..slide, distance: 1 }
+
+  decreases count
+
+  if count > 1 { steps_count_once(earlier, slide, count - 1) }
+  prove longer[..longer.size - 1] == earlier + steps_of(slide, count - 1)
+}
+
+// The rules allow each joined slide in one go, and it ends where its parts do.
+pub proof fn joined_leads_there_too(start: Site, parts: [Slide], end: Site) {
+  require leads_to(start, parts, end)
+  claim leads_to(start, joined(parts), end)
+  decreases parts.size
+
+  if parts.last() is some(last) {
+    earlier = parts[..parts.size - 1]
+    slides = joined(earlier)
+    prove every middle: Site {
+      if leads_to(start, earlier, middle) and is_slide(middle, last, end) {
+        leads_to(start, joined(parts), end)
+      }
+    } by {
+      joined_leads_there_too(start, earlier, middle)
+      if carries_on(slides, last) {
+        first = slides[slides.size - 1]
+        prove every before: Site {
+          if leads_to(start, slides[..slides.size - 1], before)
+              and is_slide(before, first, middle) {
+            leads_to(start, joined(parts), end)
+          }
+        } by {
+          site.is_short(before, first, middle)
+          site.is_short(middle, last, end)
+          site.adds_up(before, first, middle, last, end, added(first, last))
+        }
+      }
+    }
+  }
+}
