@@ -207,11 +207,9 @@ proof fn after_push(
       }
     }
   } by {
-    joining.count_grows(longer, kept)
     if kept == longer.size {
       site.has_one_end(start, longer, after, reached)
     } else {
-      prove longer[..kept] == parts[..kept]
       joining.count_grows(parts, kept)
     }
   }
@@ -229,7 +227,6 @@ proof fn after_pop(start: Site, parts: [Slide], before: Site, now: Site, count: 
 
   claim is_last_hope(start, shorter, next)
 
-  is_safe_so_far(start, parts, count, now)
   site.only_bolts_end_hope(before, last, now)
   prove every kept in 0..shorter.size + 1 {
     every reached: Site {
@@ -242,7 +239,6 @@ proof fn after_pop(start: Site, parts: [Slide], before: Site, now: Site, count: 
       }
     }
   } by {
-    prove shorter[..kept] == parts[..kept]
     joining.count_grows(shorter, kept)
     if kept == shorter.size { site.has_one_end(start, shorter, before, reached) }
   }

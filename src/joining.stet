@@ -15,9 +15,7 @@ pub fn join(parts: [Slide]) -> List<Slide> {
   claim result == joined(parts)
 
   var slides = List<Slide>()
-  for at, next in parts {
-    invariant slides == joined(parts[..at])
-
+  for next in parts {
     if joins_last(slides, next) {
       slides[slides.size - 1].distance += next.distance
     } else {

@@ -33,7 +33,6 @@ proof fn steps_count_once(earlier: [Slide], slide: Slide, count: Int) {
   decreases count
 
   if count > 1 { steps_count_once(earlier, slide, count - 1) }
-  prove longer[..longer.size - 1] == earlier + steps_of(slide, count - 1)
 }
 
 // The rules allow each joined slide in one go, and it ends where its parts do.

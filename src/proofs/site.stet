@@ -243,11 +243,6 @@ proof fn retraces(before: [Piece], slide: Slide, after: [Piece], steps: Int) {
 pub proof fn is_short(before: Site, slide: Slide, after: Site) {
   require is_slide(before, slide, after)
   claim slide.distance < 7
-
-  from = before.pieces[slide.piece].squares[0]
-  to = after.pieces[slide.piece].squares[0]
-  prove is_ground(before.lot, from) and is_ground(after.lot, to)
-  prove is_steps_away(from, slide.direction, slide.distance, to)
 }
 
 // Two slides of one piece in one direction can be made as one.
