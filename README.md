@@ -80,15 +80,23 @@ it was.
   cottage, even partway through a slide.
 - A player's slide is allowed exactly when it breaks none of those rules. It moves that piece the
   whole distance and moves nothing else, and one that's refused changes nothing in the game.
-- Undo gives back exactly the site from before the last slide. It's refused only if there's no slide
-  to take back or that slide bolted a piece, and then changes nothing. It can't stop the program.
-- A slide adds one to the count and an undo takes one off. The site is always what the counted
-  slides make of the one that was dealt, so it keeps the lot and plan that were searched.
+- Undo gives back exactly the site from before the last part that was typed. It's refused only if
+  there's nothing to take back or that part bolted a piece, and then changes nothing. It can't stop
+  the program.
+- The site is always what the counted slides make of the one that was dealt, so it keeps the lot and
+  plan that were searched.
+
+**Proved** of slides that join (src/joining.stet, src/game.stet and src/talk.stet):
+- A slide adds one to the count unless it joins the last, and undoing it takes off what it added.
+- The same route gets the same count, however its slides are split.
+- The count is always the number of slides that `slides` lists. Printing them is only tested.
+- Each slide in that list has its parts' distances added, and the rules would allow it in one go. So
+  joining never gets a player under par.
 
 **Proved** of the search (src/search.stet, src/deal.stet and src/game.stet):
 - Every deal can be finished in par, and no sequence of slides finishes it in fewer.
 - A hint is always allowed. The site can be finished in as many slides as it says, and in no fewer,
-  and after it the next hint has fewer slides left.
+  counting the first even if it would join your last. After it, the next hint has fewer slides left.
 - The search calls a site hopeless exactly when no sequence finishes it.
 - The search can't crash the program, as a site is dealt or for a hint. Each solution is still
   played through the rules before it's used, and that check is proved never to fail.
@@ -105,8 +113,8 @@ it was.
 - Only `restart`, `restart N`, `new` and `load` can lift a bolted piece.
 - Only those four, a slide or `undo` changes the game. A hint, a list, a save or a typing mistake
   never does.
-- `restart N` keeps the deal and just the first N slides. Unless N is from 0 to the count, it
-  changes nothing.
+- `restart N` keeps the deal and just the first N slides, with all their parts. Unless N is from 0
+  to the count, it changes nothing.
 - A load that fails changes nothing in the game.
 - Only `save` writes a file.
 
@@ -126,7 +134,7 @@ it was.
   replies (such as why a slide or a file is refused, which slides are marked as bolted, or when to
   warn that a site is hopeless), and the drawing. Two scripts play the built program and check the
   rules again from its drawings. test/play.py follows the hints through 93 sites, and
-  test/wander.py plays 30 at random, with refusals, undos, restarts, saves and loads.
+  test/wander.py plays 30 at random, with refusals, joins, undos, restarts, saves and loads.
   test/bad_streams.py gives it an unreadable input and a full disk.
 
 The search is also compared with a plain one, from every reachable position of 3 drawn sites, 8 easy
