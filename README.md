@@ -66,9 +66,9 @@ that you typed:
     b down 1
 
 You may edit it. Case, extra spaces, blank lines and Windows line ends don't matter, and a slide may
-take any form that you could type. `load` plays each slide through the rules, so they count and join,
-and can be listed and undone. If there's a problem, it tells you the first, and your game goes on as
-it was.
+take any form that you could type. `load` plays each slide through the rules, so they count and
+join, and can be listed and undone. If there's a problem, it tells you the first, and your game goes
+on as it was.
 
 ## How far you can trust it
 
