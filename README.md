@@ -48,8 +48,11 @@ A slide counts once, however far it goes and however you type it. If it moves th
 same direction as the last slide that counts, it **joins** that one, and the count doesn't go up. So
 `d left` and then `d left 2` are listed as `d left 3`, and `undo` then leaves `d left 1`. Only
 another slide that counts keeps two apart. Each part is judged by itself, so one that stops on the
-foundation bolts the piece. A hint's number includes the slide that it suggests, even if that would
-join your last.
+foundation bolts the piece.
+
+Type a hint in one go, since it may slide a piece across its own foundation. Hints take no account
+of joining: their number includes the slide that they suggest, even if that would join your last,
+and they may suggest another piece when going on with your last slide would cost less.
 
 Par is the fewest slides that finish the site: 7 to 11 on `easy`, 14 to 22 on `medium`, and 26 to 60
 on `hard`.
@@ -72,6 +75,10 @@ on as it was.
 
 ## How far you can trust it
 
+The proofs cover the game's rules and its search. Reading what you type is only tested, and so is
+all that's printed, including the counts, the hints and the warning's number. So is the step from
+typing `undo`, `hint`, `slides`, `new` or a plain `restart` to the code that carries it out.
+
 **Proved,** for every site and slide (src/lot.stet, src/site.stet and src/game.stet):
 - She always has a path from her door to the street. In each step of a slide, she has one that's
   clear of both the squares that the piece leaves and those that it enters.
@@ -81,40 +88,41 @@ on as it was.
 - A player's slide is allowed exactly when it breaks none of those rules. It moves that piece the
   whole distance and moves nothing else, and one that's refused changes nothing in the game.
 - Undo gives back exactly the site from before the last part that was typed. It's refused only if
-  there's nothing to take back or that part bolted a piece, and then changes nothing. It can't stop
-  the program.
-- The site is always what the counted slides make of the one that was dealt, so it keeps the lot and
-  plan that were searched.
+  there's nothing to take back or that part bolted a piece, and then changes nothing. Taking a part
+  back can't crash the program.
+- The pieces always stand where the slides that count have put them, and the lot and the foundations
+  never change during an attempt.
 
 **Proved** of slides that join (src/joining.stet, src/game.stet and src/talk.stet):
 - A slide adds one to the count unless it joins the last, and undoing it takes off what it added.
-- The same route gets the same count, however its slides are split.
-- The count is always the number of slides that `slides` lists. Printing them is only tested.
+- The same route gets the same count, however its slides are split. But not every split can be
+  played, since a part that stops on the foundation bolts the piece there.
+- The count is always the number of slides that `slides` lists.
 - Each slide in that list has its parts' distances added, and the rules would allow it in one go. So
   joining never gets a player under par.
 
 **Proved** of the search (src/search.stet, src/deal.stet and src/game.stet):
-- Every deal can be finished in par, and no sequence of slides finishes it in fewer.
-- A hint is always allowed. The site can be finished in as many slides as it says, and in no fewer,
-  counting the first even if it would join your last. After it, the next hint has fewer slides left.
+- Every site that's dealt can be finished in par, and no sequence of slides finishes it in fewer.
+- A hint is always allowed, and if you type it in one go, the next hint has fewer slides left.
+- The site can be finished in as many slides as a hint says, and in no fewer, counting the first
+  even if it would join your last.
 - The search calls a site hopeless exactly when no sequence finishes it.
-- The search can't crash the program, as a site is dealt or for a hint. Each solution is still
-  played through the rules before it's used, and that check is proved never to fail.
+- The search can't crash the program, as a site is dealt or for a hint.
 - Every piece starts loose, and par is within its level's range.
 
 **Proved** of keeping an attempt (src/game.stet):
-- The game keeps the number that the warning gives. A restart with that many slides, or fewer, can
-  be finished, and one with more can't. Putting that number in the warning is only tested.
+- On a hopeless site, the game knows how far back you have to go. A restart that keeps that many
+  slides, or fewer, can be finished, and one that keeps more can't.
 - No file, however it's edited, gives a site that allowed slides couldn't reach from a dealt one.
-- The deal and the slides that count decide where every piece stands.
+- The starting site and the slides that count decide where every piece stands.
 
 **Proved** of each line, once it has been read as a command (src/talk.stet):
 - The slide that was read is the one that's judged, made and counted.
 - Only `restart`, `restart N`, `new` and `load` can lift a bolted piece.
 - Only those four, a slide or `undo` changes the game. A hint, a list, a save or a typing mistake
   never does.
-- `restart N` keeps the deal and just the first N slides, with all their parts. Unless N is from 0
-  to the count, it changes nothing.
+- `restart N` stays on the same site, and keeps just the first N slides, with all their parts.
+  Unless N is from 0 to the count, it changes nothing.
 - A load that fails changes nothing in the game.
 - Only `save` writes a file.
 
@@ -123,17 +131,16 @@ on as it was.
   about half a second on the first 99,999 easy sites, 29,000 medium and 8,000 hard.
 - That laying out a random plan, and asking whether its solution moves her path, can't crash.
 - That a level and a number always give the same site. test/same_sites.py pins 103 of each level.
-- That no one path stays clear all through a deal's solution.
+- That no one path stays clear all through a dealt site's solution.
 - That loading a save gives back exactly that game. Writing the file and reading it are tested on
   random games.
 - That a save that fails leaves the older one whole. It's tried with a full or failing disk, a kill,
   a power cut, and two players saving at once.
 - That 100,000 slides list, restart, save and load within seconds (test/long_attempt.py). On hard
   site 12, each took under half a second.
-- The rest of what lies between the game and the player: reading commands, choosing and wording
-  replies (such as why a slide or a file is refused, which slides are marked as bolted, or when to
-  warn that a site is hopeless), and the drawing. Two scripts play the built program and check the
-  rules again from its drawings. test/play.py follows the hints through 93 sites, and
+- Commands, replies and the drawing, including why a slide or a file is refused, which slides are
+  marked as bolted, and when to warn that a site is hopeless. Two scripts play the built program and
+  check the rules again from its drawings. test/play.py follows the hints through 93 sites, and
   test/wander.py plays 30 at random, with refusals, joins, undos, restarts, saves and loads.
   test/bad_streams.py gives it an unreadable input and a full disk.
 
