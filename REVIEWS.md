@@ -37,3 +37,28 @@ These follow the ticket, README.md or NOTES.md, but could hurt a player. The lik
    never left like that, and the format has no end mark, since it may be edited.
 5. **A swapped save with a capital in its file name can't be loaded,** on a disk that tells case
    apart. With Mine.cottage in the folder, `load Mine` says `Can't read "mine".`
+
+## 2027-01-07, at 81f3979
+
+**No bug found.** This review looked where the one above didn't. That one's five questions for the
+owner are still open, and this one adds none.
+
+What was tried, all in the built program:
+- Every site that `new` can pick and README.md doesn't report on: medium 29,001 to 99,999, and hard
+  8,001 to 99,999. Each was dealt with no piece bolted and par in range. The slowest, hard 68554,
+  took 0.7 s on a busy machine.
+- 12,400 drawings of 600 sites, with every wall, corner, fill and mark of both panels checked against
+  a separate model, and the reason and piece names in 11,500 refusals. Nothing differed. Memory stayed
+  near 3 MB over 150 sites in one sitting.
+- A real terminal: Ctrl-C, Ctrl-D partway through a line, Ctrl-Z and `fg`, paused output, arrow keys,
+  pasting, resizing, hanging up, a minute's idling, and 100,001 slides listed to a slow reader.
+- Saving in about 30 odd folders, such as those with wildcards or bytes that aren't UTF-8 in their
+  names, and in one that's renamed, replaced or removed during play. Also names such as `--` and `con`,
+  a hard link, and low limits on file size and open files. The terminal and folder trials were
+  repeated on a release build, which behaved the same.
+- 420 runs that each made one system call fail, around a save and a load. `Saved` always meant that
+  the new file was whole, `Can't save` that the old one was, and a failed load left the game as it
+  was. In 24 of them, a failed save left its hidden temporary file in the folder.
+- 20 saves edited by hand, with commands such as `quit` or `load`, a second heading, no-break spaces,
+  control characters or lines pasted from `slides`. Each loaded rightly or was refused at the right
+  line. One with 50 million blank lines loads in a second, though it takes about 800 MB.
