@@ -563,3 +563,40 @@ test "slides in a file join, and a problem still has the file's line number" wit
       """
   })
 }
+
+test "a save only replaces a file that this attempt carries on from" with scenarios {
+  with_program(() => {
+    write_file("a.cottage", "cottage easy 1\na down 1\nb down 1\nb left 1\nd up 2\n")
+    lines = [
+      "save a", "load a", "save a", "dl", "save a", "dl", "save a", "undo", "SAVE A", "restart",
+      "save a", "load a", "slides",
+    ]
+    expect replies("--level easy --site 2", lines) == """
+      Not saved: "a" holds something that this attempt doesn't.
+      Type "save a anyway" to replace it.
+      Site 1 (easy)   Slides: 4   Par: 10   Bolted: 0 of 4
+      You load "a", with 4 slides.
+      Saved 4 slides as "a".
+      Site 1 (easy)   Slides: 5   Par: 10   Bolted: 0 of 4
+      You slide beam D left 1.
+      Saved 5 slides as "a".
+      Site 1 (easy)   Slides: 5   Par: 10   Bolted: 0 of 4
+      You slide beam D left 1.
+      Saved 5 slides as "a".
+      Site 1 (easy)   Slides: 5   Par: 10   Bolted: 0 of 4
+      You take back a slide.
+      Not saved: "a" holds something that this attempt doesn't.
+      Type "save a anyway" to replace it.
+      Site 1 (easy)   Slides: 0   Par: 10   Bolted: 0 of 4
+      Not saved: "a" holds something that this attempt doesn't.
+      Type "save a anyway" to replace it.
+      Site 1 (easy)   Slides: 5   Par: 10   Bolted: 0 of 4
+      You load "a", with 5 slides.
+      1. a down 1
+      2. b down 1
+      3. b left 1
+      4. d up 2
+      5. d left 2
+      """
+  })
+}
