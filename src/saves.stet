@@ -1,4 +1,5 @@
 // Keeps an attempt in a plain text file, which players may edit and swap.
+import file_details
 import io
 import ./command { SaveName }
 import ./deal { Deal }
@@ -13,6 +14,15 @@ pub type CannotLoad =
 
 // If this fails, any older save stays whole.
 pub fn save(game: Game, name: SaveName) {
+  // It only writes where there's no file, or one whose every part this attempt has too.
+  claim before io.save(path, _) {
+    path == path_of(name)
+      and ((any file_details.metadata(at, follow) returned none { at == path and not follow })
+        or any load(from) returned older { from == name and begins_with(game, older) })
+  }
+
+  claim never uses files except [files.read, io.save]
+
   text = encode(game)
   older = stat_of(name)
   io.save(path_of(name), text) catch error {
@@ -68,4 +78,12 @@ fn deal_named(line: Str) -> Deal? {
 fn slide_on(line: Str) -> Slide? {
   typed = command.parse(line) catch _ { return none }
   if typed is :slide(slide) { slide } else { none }
+}
+
+// The older attempt is on the same site, and each of its parts is in the same place in this one.
+spec fn begins_with(game: Game, older: Game) -> Bool {
+  older.deal.level == game.deal.level
+    and older.deal.number == game.deal.number
+    and older.history.size <= game.history.size
+    and every at, part in older.history { game.history[at] == part }
 }

@@ -1,5 +1,7 @@
+import system { FakeDisk }
 import ./deal { Level, SiteNumber }
 import ./random_play { random_game }
+import ./talk
 
 test "a save gives back exactly that game" (level: Level, number: SiteNumber) {
   game = random_game(level, number)
@@ -41,4 +43,34 @@ test "each later line has to be a slide, and blank lines are counted" {
 
 test "a piece that the site doesn't have is refused by the rules" {
   expect decode("cottage easy 1\nz up\nundo") fails :refused(2, _, _, :no_such_piece)
+}
+
+// These are few, so that an attempt often has something in common with the one that was saved.
+table Turn     | line: Str {
+  one_square   | "d up 1"
+  two_squares  | "d up 2"
+  back         | "d down 1"
+  other_piece  | "a down 1"
+  undo         | "undo"
+  restart      | "restart"
+  first_site   | "new easy 1"
+  other_number | "new easy 2"
+  other_level  | "new medium 1"
+  load         | "load a"
+  save         | "save a"
+}
+
+test "whatever is played, a save only grows, and isn't refused if it would" (turns: List<Turn>)
+    with Fs, Disk, FileInfo, FileControl = FakeDisk.new() {
+  var game = Game.new(Deal.new(:easy, 1)), held = ""
+  for turn in turns.flat_map(turn => [turn, :save]) {
+    reply = talk.respond(edit game, turn.line) else panic("the game ended")
+    if turn is :save {
+      loses_nothing = encode(game).starts_with(held)
+      expect reply.starts_with(if loses_nothing { "Saved " } else { "Not saved: " })
+      if loses_nothing { held = encode(game) }
+    }
+
+    expect (contents_of("a") else "") == held
+  }
 }
