@@ -22,6 +22,7 @@ None.
 12. Nothing is saved unless I ask, and a save that fails leaves any older one whole.
 13. The same route gets the same count, however I split its slides.
 14. The count is always the number of slides that `slides` lists.
+15. Unless I say `anyway`, saving never loses a slide or a part that the older file held.
 
 ## Other rules that a player would notice
 - The street runs along the whole front of the lot. She walks up, down, left and right, never
@@ -40,7 +41,7 @@ None.
   The warning comes again with each later bolt, a hint, and a `restart N` or `load` that ends there.
 - `restart N` takes digits alone, so `+3` and `1,000` are refused. Counts are printed the same way,
   as in `Saved 100000 slides`.
-- `save` replaces an older save, and `load` the game in play, without asking.
+- If a plain `save` can't even find out whether there's an older file, it says `Can't save`.
 - A save counts as made once it has replaced the older one, even if the disk can't confirm that.
 - A save has to be a plain file. A link can't be saved over, and only loads if it leads to another
   save in the same folder.

@@ -37,7 +37,8 @@ filled with `#`. The terminal has to show UTF-8.
 | `restart` | begin this site again |
 | `restart 5` | begin again, and replay the first 5 of those slides, each one whole. The rest are dropped |
 | `new`, `new hard`, `new hard 12` | deal another site |
-| `save mine` | write this attempt to mine.cottage in the current folder, replacing any older one |
+| `save mine` | write this attempt to mine.cottage in the current folder, unless that would lose what an older one holds |
+| `save mine anyway` | write it even so |
 | `load mine` | replace the game with the one in mine.cottage, whose level becomes the current one |
 | `look`, `help`, `quit` | draw the site again, list the commands, or leave |
 
@@ -72,6 +73,16 @@ You may edit it. Case, extra spaces, blank lines and Windows line ends don't mat
 take any form that you could type. `load` plays each slide through the rules, so they count and
 join, and can be listed and undone. If there's a problem, it tells you the first, and your game goes
 on as it was.
+
+`save mine` only replaces an older file if that loses nothing: the file would load, it names the
+same level and number, and its slides, part for part, are the first parts of your attempt, or all of
+them. Any other file, even an empty or unreadable one, is left alone until you type
+`save mine anyway`. Neither form replaces a folder, a link or a pipe.
+
+You can still lose work in three ways:
+- `restart`, `new` and `load` drop an unsaved attempt without asking.
+- A plain `save` may not notice one that's made elsewhere at the same moment, and can replace it.
+- A file that was cut short in copying loads as whatever it now says.
 
 ## How far you can trust it
 

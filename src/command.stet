@@ -16,7 +16,7 @@ pub type Command =
   | restart
   | replay(count: Int?)  // This is "restart N". The count is none if N isn't a whole number.
   | new(level: Level?, number: SiteNumber?)
-  | save(SaveName)
+  | save(name: SaveName, anyway: Bool)
   | load(SaveName)
   | look
   | help
@@ -43,7 +43,8 @@ pub fn parse(line: Str) -> Command {
     ["new", word] if word.bytes[0].is_digit() => :new(none, parse_number(word))
     ["new", level] => :new(parse_level(level), none)
     ["new", level, number] => :new(parse_level(level), parse_number(number))
-    ["save", name] => :save(parse_name(name))
+    ["save", name] => :save(parse_name(name), false)
+    ["save", name, "anyway"] => :save(parse_name(name), true)
     ["load", name] => :load(parse_name(name))
     ["save", ..] | ["load", ..] => fail Mistake.bad_name
     ["help"] | ["?"] => :help

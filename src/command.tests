@@ -52,9 +52,18 @@ test "new takes a level, a number, both or neither" {
 }
 
 test "a save's name is 1 to 20 letters, digits or hyphens, in lower case" {
-  expect parse(" SAVE  My-2nd ") == :save("my-2nd")
+  expect parse(" SAVE  My-2nd ") == :save("my-2nd", false)
   name = each("-", "0", "z".repeat(20))
-  expect parse("save {name}") == :save(name) and parse("load {name}") == :load(name)
+  expect parse("save {name}") == :save(name, false) and parse("load {name}") == :load(name)
+}
+
+test "anyway may follow a save's name, and is a name itself" {
+  expect parse("Save A  ANYWAY ") == :save("a", true)
+  expect parse("save anyway") == :save("anyway", false)
+  expect parse("save anyway anyway") == :save("anyway", true)
+  expect parse(
+    each("save a_b anyway", "save anyway a", "save a anyway anyway", "load a anyway")
+  ) fails :bad_name
 }
 
 test "any other name is refused" {

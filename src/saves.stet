@@ -12,22 +12,42 @@ pub type CannotLoad =
   | not_a_slide(line_number: Int)
   | refused(line_number: Int, site: Site, slide: Slide, refusal: Refusal)
 
+// The older file holds something that this attempt doesn't.
+pub data WouldLoseWork {}
+
 // If this fails, any older save stays whole.
-pub fn save(game: Game, name: SaveName) {
-  // It only writes where there's no file, or one whose every part this attempt has too.
+pub fn save(game: Game, name: SaveName, anyway: Bool) {
+  // Unless it's told to, it only writes where there's no file, or one that this attempt carries on.
   claim before io.save(path, _) {
     path == path_of(name)
-      and ((any file_details.metadata(at, follow) returned none { at == path and not follow })
+      and (anyway
+        or (any file_details.metadata(at, follow) returned none { at == path and not follow })
         or any load(from) returned older { from == name and begins_with(game, older) })
   }
 
   claim never uses files except [files.read, io.save]
+
+  if not anyway { check_nothing_is_lost(game, name) }
 
   text = encode(game)
   older = stat_of(name)
   io.save(path_of(name), text) catch error {
     // Its last step, which syncs the folder, can fail after the new save has replaced the old.
     if stat_of(name) == older or contents_of(name) != text { fail error }
+  }
+}
+
+fn check_nothing_is_lost(game: Game, name: SaveName) {
+  path = path_of(name)
+  found = file_details.metadata(path, follow: false) else return
+
+  // Even "anyway" couldn't replace a folder, a link or a pipe.
+  if found.kind is not :file { fail io.error(path, :not_file) }
+
+  older = load(name) catch _ { fail WouldLoseWork {} }
+  is_same_site = older.deal.level == game.deal.level and older.deal.number == game.deal.number
+  if not is_same_site or older.history != game.history.first_items(older.history.size) {
+    fail WouldLoseWork {}
   }
 }
 

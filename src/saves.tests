@@ -58,19 +58,56 @@ table Turn     | line: Str {
   other_level  | "new medium 1"
   load         | "load a"
   save         | "save a"
+  save_anyway  | "save a anyway"
 }
 
-test "whatever is played, a save only grows, and isn't refused if it would" (turns: List<Turn>)
+test "a plain save is made just if it loses nothing, whatever is played" (turns: List<Turn>)
     with Fs, Disk, FileInfo, FileControl = FakeDisk.new() {
   var game = Game.new(Deal.new(:easy, 1)), held = ""
   for turn in turns.flat_map(turn => [turn, :save]) {
     reply = talk.respond(edit game, turn.line) else panic("the game ended")
-    if turn is :save {
-      loses_nothing = encode(game).starts_with(held)
-      expect reply.starts_with(if loses_nothing { "Saved " } else { "Not saved: " })
-      if loses_nothing { held = encode(game) }
+    if turn is :save | :save_anyway {
+      may_save = turn is :save_anyway or encode(game).starts_with(held)
+      expect reply.starts_with(if may_save { "Saved " } else { "Not saved: " })
+      if may_save { held = encode(game) }
     }
 
     expect (contents_of("a") else "") == held
   }
+}
+
+test "a plain save keeps a file of the same site that has another number"
+    with Fs, Disk, FileInfo, FileControl = FakeDisk.new() {
+  game = Game.new(Deal.new(:easy, 3700))
+  expect game.site == Deal.new(:easy, 39).start
+  io.save(path_of("a"), "cottage easy 39\n")
+  expect save(game, "a", anyway: false) fails WouldLoseWork
+}
+
+test "a plain save keeps a file that it can't read"
+    with Fs, Disk, FileInfo, FileControl = FakeDisk.new() {
+  game = Game.new(Deal.new(:easy, 1))
+  io.save(path_of("a"), encode(game))
+  file_details.chmod(path_of("a"), 0o200)
+  expect save(game, "a", anyway: false) fails WouldLoseWork
+  save(game, "a", anyway: true)
+}
+
+test "if it can't look for an older file, a plain save fails"
+    with Fs, Disk, FileInfo, FileControl = FakeDisk.new() {
+  io.save(path_of("a"), "buy milk")
+  FileInfo.stat.answer_next(:failed(:busy))
+  expect save(Game.new(Deal.new(:easy, 1)), "a", anyway: false) fails io.Error
+  expect contents_of("a") == "buy milk"
+}
+
+test "a link is never saved over, wherever it leads"
+    with Fs, Disk, FileInfo, FileControl = FakeDisk.new() {
+  io.save(path_of("same"), "cottage easy 1\n")
+  io.save(path_of("other"), "cottage easy 2\n")
+  target: Path = each("same.cottage", "other.cottage", "missing.cottage", "a.cottage")
+  file_details.make_symlink(target, path_of("a"))
+  expect save(Game.new(Deal.new(:easy, 1)), "a", anyway: each(false, true)) fails io.Error
+  expect file_details.metadata(path_of("a"), follow: false)?.kind == :link
+  expect contents_of("same") == "cottage easy 1\n" and contents_of("other") == "cottage easy 2\n"
 }

@@ -1,4 +1,5 @@
 // Carries out the player's commands, and words the replies.
+import io
 import ./command { SaveName }
 import ./deal { Deal, random_number }
 import ./drawing { draw, piece_letter }
@@ -23,6 +24,8 @@ const help = """
     restart 5      begin again, and replay your first 5 slides
     new hard 12    deal a site, by level (easy, medium, hard) and number if given
     save mine      write this attempt to the text file mine.cottage in this folder
+                   (if that file holds something that this attempt doesn't, it's
+                   kept, unless you type "save mine anyway")
     load mine      replace this game with the one in mine.cottage
     look           draw the site again
     help           show this
@@ -84,8 +87,13 @@ pub fn respond(edit game: Game, line: Str) -> Text? {
     }
   }
 
-  // Nothing is saved unasked, or under another name.
-  claim before saves.save(_, name) { command.parse(line) returns :save(asked) and asked == name }
+  // Nothing is saved unasked, under another name, or "anyway" unless they said so.
+  claim before saves.save(_, name, anyway) {
+    command.parse(line) returns :save(asked, said_anyway)
+      and asked == name
+      and said_anyway == anyway
+  }
+
   claim never uses files except [files.read, saves.save]
 
   wanted = command.parse(line) catch mistake { return mistake.message }
@@ -103,7 +111,7 @@ pub fn respond(edit game: Game, line: Str) -> Text? {
       game = Game.new(Deal.new(level else game.deal.level, number else random_number()))
       view(game)
     }
-    :save(name) => save(game, name)
+    :save(name, anyway) => save(game, name, anyway)
     :load(name) => load(edit game, name)
     :look => view(game)
     :help => help
@@ -146,8 +154,17 @@ fn replay(edit game: Game, wanted: Int?) -> Text {
   }
 }
 
-fn save(game: Game, name: SaveName) -> Text {
-  saves.save(game, name) catch _ { return "Can't save \"{name}\"." }
+fn save(game: Game, name: SaveName, anyway: Bool) -> Text {
+  saves.save(game, name, anyway) catch problem {
+    return match problem {
+      saves.WouldLoseWork(_) => """
+        Not saved: "{name}" holds something that this attempt doesn't.
+        Type "save {name} anyway" to replace it.
+        """
+      io.Error(_) => "Can't save \"{name}\"."
+    }
+  }
+
   "Saved {count_slides(game.slide_count())} as \"{name}\"."
 }
 

@@ -188,6 +188,11 @@ test "help covers keeping an attempt" {
   expect say(edit game, ["help"]).contains("\n  {usage}  ")
 }
 
+test "help says how to replace a save" {
+  var game = first_site()
+  expect say(edit game, ["help"]).contains(`unless you type "save mine anyway"`)
+}
+
 test "help says that slides join" {
   var game = first_site()
   expect say(edit game, ["help"]).contains("same piece in the same direction joins your last one")

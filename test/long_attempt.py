@@ -36,12 +36,15 @@ assert run("load long", *["hint"] * 5_000)[len(loaded) :] == WARNING * 5_000
 
 assert run("load long", "save copy")[-1] == 'Saved 100000 slides as "copy".'
 assert Path("copy.cottage").read_text() == SAVE
+assert run("load long", "save copy")[-1] == 'Saved 100000 slides as "copy".'
+assert run("load long", "undo", "save copy")[-1] == 'Type "save copy anyway" to replace it.'
+assert Path("copy.cottage").read_text() == SAVE
 
 # Here each slide is typed in two parts.
 PARTS = ["a down 1", "a down 2", "a up 2", "a up 1"] * 50_000
 SPLIT = "".join(f"{line}\n" for line in ["cottage easy 4", *PARTS])
 Path("long.cottage").write_text(SPLIT)
-assert run("load long", "save copy")[-1] == 'Saved 100000 slides as "copy".'
+assert run("load long", "save copy anyway")[-1] == 'Saved 100000 slides as "copy".'
 assert Path("copy.cottage").read_text() == SPLIT
 assert run("load long", "slides")[-100_000:] == [
     f"{n}. a {'down' if n % 2 else 'up'} 3" for n in range(1, 100_001)
@@ -52,4 +55,5 @@ assert undone[-2:] == ["99998. a up 3", "99999. a down 1"]
 # A pipe that nobody writes to mustn't hang the game.
 os.mkfifo("pipe.cottage")
 assert run("load pipe", "save pipe")[-2:] == ['Can\'t read "pipe".', 'Can\'t save "pipe".']
+assert run("save pipe anyway")[-1] == 'Can\'t save "pipe".'
 assert sorted(os.listdir()) == ["copy.cottage", "long.cottage", "pipe.cottage"]

@@ -12,6 +12,7 @@ from terminal import ask, deal, leave, outlines, panels, squares
 HOPELESS = "A bolted piece is in the way, so this site can't be finished.\n"
 Part = collections.namedtuple("Part", "letter direction distance bolts before")
 seen = collections.Counter()
+saved = []  # What the one save holds: its level and number, and then each part.
 
 
 def borders(panel, marks):
@@ -29,6 +30,7 @@ def listed(parts):
 class Player:
     def __init__(self, level, number):
         self.site, self.plan, self.par = deal(level, number)
+        self.name = (level, number)
         self.start = pieces(self.site)
         self.history = []  # Each slide that counts, as a list of the parts that were typed.
         self.safe_count = None  # Once the site is hopeless, how many slides came before that.
@@ -125,7 +127,16 @@ class Player:
         self.check_news(reply, f"You begin again and replay {self.count()}.\n")
 
     def save_and_load(self):
-        assert self.send("save it", pieces(self.site)) == f'Saved {self.count()} as "it".\n'
+        current = [self.name, *(part[:3] for parts in self.history for part in parts)]
+        reply = self.send("save it", pieces(self.site))
+        if current[: len(saved)] == saved:
+            seen["saved"] += 1
+        else:
+            assert reply == 'Type "save it anyway" to replace it.\n', reply
+            reply = self.send("save it anyway", pieces(self.site))
+            seen["saved anyway"] += 1
+        assert reply == f'Saved {self.count()} as "it".\n', reply
+        saved[:] = current
         deal("easy", 99)
         reply = self.send("load it", pieces(self.site))
         self.check_news(reply, f'You load "it", with {self.count()}.\n')
@@ -198,6 +209,6 @@ for level in ["easy", "medium", "hard"]:
         wander(level, number)
 leave()
 EVENTS = ["refused", "bolted", "warned", "finished", "undone", "undo refused", "rescued", "loaded"]
-EVENTS += ["joined", "part undone"]
+EVENTS += ["joined", "part undone", "saved", "saved anyway"]
 for event in EVENTS:
     assert seen[event] >= 10, f"the games hardly tried this: {event}"
