@@ -711,3 +711,19 @@ test "a plain save keeps a file that won't load, or is of another site" with sce
     expect read_file("level.cottage") == "cottage medium 1\n"
   })
 }
+
+test "a hint that crosses the piece's foundation says to type it in one go" with scenarios {
+  with_program(() => {
+    lines = ["hint", "a down 4", "hint", "b right 2", "hint"]
+    expect replies("--level easy --site 4", lines) == """
+      Try "a down 4". You can finish in 8 slides.
+      Site 4 (easy)   Slides: 1   Par: 8   Bolted: 0 of 4
+      You slide beam A down 4.
+      Try "b right 2". You can finish in 7 slides.
+      Type it in one go, since stopping on the way can bolt down beam B.
+      Site 4 (easy)   Slides: 2   Par: 8   Bolted: 0 of 4
+      You slide beam B right 2.
+      Try "c up 1". You can finish in 6 slides.
+      """
+  })
+}
