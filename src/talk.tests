@@ -1,4 +1,5 @@
 import ./deal { Deal, Level, SiteNumber }
+import ./random_play { random_game }
 
 // A shortest solution to this site.
 const solution = ["ad", "bd", "bl", "du2", "dl3", "cu3", "ar3", "au", "bd", "dd"]
@@ -92,6 +93,42 @@ test "typing each hint finishes a site at par" (level: Level, number: SiteNumber
   }
 
   expect game.site.is_finished() and game.slide_count() == game.deal.par()
+}
+
+// Returns a game that's been played at random, but can still be finished.
+fn hopeful_game(level: Level, number: SiteNumber) -> Game {
+  var game = random_game(level, number)
+  game.restart(game.safe_count)
+  game
+}
+
+// Returns the slide that a hint suggests.
+fn suggested(reply: Str) -> Slide {
+  :slide(slide) = command.parse(reply.split('"').list()[1]) else panic("a hint names a slide")
+  slide
+}
+
+test "a hint warns just if going a square at a time would bolt the piece too soon" (
+  level: Level,
+  number: SiteNumber,
+) {
+  var game = hopeful_game(level, number)
+  while not game.site.is_finished() {
+    reply = say(edit game, ["hint"])
+    slide = suggested(reply)
+    var careful = copy game.site, warnings = List<Text>()
+    for _ in 1..slide.distance {
+      careful.slide(Slide { ..slide, distance: 1 })
+      if careful.pieces[slide.piece].is_bolted() {
+        name = piece_name(careful, slide.piece)
+        warnings.push("Type it in one go, since stopping on the way can bolt down {name}.")
+        break
+      }
+    }
+
+    expect reply.lines()[1..].join("\n") == warnings.join("\n")
+    game.slide(slide)
+  }
 }
 
 test "the player is told as soon as a bolted piece makes the site hopeless" {
