@@ -23,6 +23,7 @@ None.
 13. The same route gets the same count, however I split its slides.
 14. The count is always the number of slides that `slides` lists.
 15. Unless I say `anyway`, saving never loses a slide or a part that the older file held.
+16. A hint warns me exactly when stopping partway through it could bolt the piece.
 
 ## Other rules that a player would notice
 - The street runs along the whole front of the lot. She walks up, down, left and right, never

@@ -51,9 +51,12 @@ same direction as the last slide that counts, it **joins** that one, and the cou
 another slide that counts keeps two apart. Each part is judged by itself, so one that stops on the
 foundation bolts the piece.
 
-Type a hint in one go, since it may slide a piece across its own foundation. Hints take no account
-of joining: their number includes the slide that they suggest, even if that would join your last,
-and they may suggest another piece when going on with your last slide would cost less.
+If a hint slides a piece across its own foundation, it tells you to type it in one go, since
+stopping on the way can bolt the piece down.
+
+Hints take no account of joining: their number includes the slide that they suggest, even if that
+would join your last, and they may suggest another piece when going on with your last slide would
+cost less.
 
 Par is the fewest slides that finish the site: 7 to 11 on `easy`, 14 to 22 on `medium`, and 26 to 60
 on `hard`.

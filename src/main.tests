@@ -111,6 +111,7 @@ test "the warning names the same restart after the player has played on" with sc
       Site 4 (easy)   Slides: 1   Par: 8   Bolted: 0 of 4
       You begin again and replay 1 slide.
       Try "b right 2". You can finish in 7 slides.
+      Type it in one go, since stopping on the way can bolt down beam B.
       Site 4 (easy)   Slides: 0   Par: 8   Bolted: 0 of 4
       You begin again and replay 0 slides.
       Site 4 (easy)   Slides: 1   Par: 8   Bolted: 1 of 4

@@ -85,6 +85,20 @@ pub fn Site.slide(edit self, slide: Slide) {
   @pieces[slide.piece].squares = squares
 }
 
+// Some shorter slide of this piece in this direction is allowed, and would bolt it down.
+pub fn Site.bolts_if_cut_short(self, slide: Slide) -> Bool {
+  claim result
+    == any distance in 1..slide.distance { would_bolt(self, Slide { ..slide, distance }) }
+
+  for distance in 1..slide.distance {
+    var stopped = copy self
+    stopped.slide(Slide { ..slide, distance }) catch _ { continue }
+    if stopped.pieces[slide.piece].is_bolted() { return true }
+  }
+
+  false
+}
+
 // Returns the sliding piece's squares after one more step.
 fn take_step(
   lot: Lot,
@@ -277,6 +291,17 @@ pub spec fn leads_to(start: Site, slides: [Slide], end: Site) -> Bool {
   any before: Site {
     leads_to(start, slides[..slides.size - 1], before) and is_slide(before, last, end)
   }
+}
+
+// The rules allow this slide, and it ends with the piece on its foundation.
+spec fn would_bolt(site: Site, slide: Slide) -> Bool {
+  is_legal(site.lot, site.pieces, slide)
+    and is_shifted(
+      site.pieces[slide.piece].squares,
+      slide.direction,
+      slide.distance,
+      site.pieces[slide.piece].foundation,
+    )
 }
 
 // The rules allow each slide in turn, and after the last one every piece is on its foundation.

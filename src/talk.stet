@@ -17,7 +17,8 @@ const help = """
   count as one, and undo takes back only the last part that you typed.
 
     a left 2       slide A two squares: up, down, left or right ("al2" for short)
-    hint           suggest the next slide of a shortest solution
+    hint           suggest the next slide of a shortest solution, and warn you
+                   if stopping partway through it could bolt the piece down
     undo           take back a slide, unless it bolted a piece down
     slides         list the slides that count
     restart        begin this site again
@@ -211,8 +212,11 @@ fn bolted_at(site: Site, slides: [Slide], at: Size) -> Bool {
 fn hint(game: Game) -> Text {
   slides = game.solve() else return warning(game)
   next = slides.first() else return "Every piece is bolted down."
-  line = command.spell(next)
-  "Try \"{line}\". You can finish in {count_slides(slides.size)}."
+  advice = "Try \"{command.spell(next)}\". You can finish in {count_slides(slides.size)}."
+  if not game.site.bolts_if_cut_short(next) { return advice }
+
+  name = piece_name(game.site, next.piece)
+  "{advice}\nType it in one go, since stopping on the way can bolt down {name}."
 }
 
 fn explain(site: Site, slide: Slide, refusal: Refusal) -> Text {

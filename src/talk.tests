@@ -230,6 +230,11 @@ test "help says how to replace a save" {
   expect say(edit game, ["help"]).contains(`unless you type "save mine anyway"`)
 }
 
+test "help says what a hint does" {
+  var game = first_site()
+  expect say(edit game, ["help"]).contains("stopping partway through it could bolt the piece")
+}
+
 test "help says that slides join" {
   var game = first_site()
   expect say(edit game, ["help"]).contains("same piece in the same direction joins your last one")

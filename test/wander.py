@@ -158,8 +158,9 @@ class Player:
         if self.safe_count is not None:
             assert reply == self.warning(), reply
             return None
-        assert reply.startswith("Try "), reply
-        _, slide, rest = reply.split('"')
+        advice, *warnings, _ = ask(b"hint\nz up", "There's no piece Z.")
+        assert advice.startswith("Try ") and reply == [advice, *warnings][-1], (advice, reply)
+        _, slide, rest = advice.split('"')
         letter, direction, distance = slide.split()
         return (letter.upper(), direction, int(distance)), int(rest.split()[-2])
 
