@@ -728,3 +728,60 @@ test "a hint that crosses the piece's foundation says to type it in one go" with
       """
   })
 }
+
+test "a hint goes on with the last slide, if that begins a shortest solution" with scenarios {
+  with_program(() => {
+    lines = [
+      "ad", "bd", "bl", "du2", "dl", "hint", "dl", "hint", "dl", "hint", "cu3", "ar3", "au", "bd",
+      "dd",
+    ]
+    expect replies("--level easy --site 1", lines) == """
+      Site 1 (easy)   Slides: 1   Par: 10   Bolted: 0 of 4
+      You slide stair unit A down 1.
+      Site 1 (easy)   Slides: 2   Par: 10   Bolted: 0 of 4
+      You slide beam B down 1.
+      Site 1 (easy)   Slides: 3   Par: 10   Bolted: 0 of 4
+      You slide beam B left 1.
+      Site 1 (easy)   Slides: 4   Par: 10   Bolted: 0 of 4
+      You slide beam D up 2.
+      Site 1 (easy)   Slides: 5   Par: 10   Bolted: 0 of 4
+      You slide beam D left 1.
+      Try "d left 2". You can finish in 6 slides.
+      Site 1 (easy)   Slides: 5   Par: 10   Bolted: 0 of 4
+      You slide beam D left 1.
+      Try "d left 1". You can finish in 6 slides.
+      Site 1 (easy)   Slides: 5   Par: 10   Bolted: 0 of 4
+      You slide beam D left 1.
+      Try "c up 3". You can finish in 5 slides.
+      Site 1 (easy)   Slides: 6   Par: 10   Bolted: 1 of 4
+      You bolt down stair unit C.
+      Site 1 (easy)   Slides: 7   Par: 10   Bolted: 1 of 4
+      You slide stair unit A right 3.
+      Site 1 (easy)   Slides: 8   Par: 10   Bolted: 2 of 4
+      You bolt down stair unit A.
+      Site 1 (easy)   Slides: 9   Par: 10   Bolted: 3 of 4
+      You bolt down beam B.
+      Site 1 (easy)   Slides: 10   Par: 10   Bolted: 4 of 4
+      The tower goes up, and the cottage stays put! You took 10 slides.
+      That's par, and it can't be done in fewer. Type "new" for another site.
+      """
+  })
+}
+
+test "a hint knows the last slide after a load, an undo or a restart" with scenarios {
+  with_program(() => {
+    write_file("part.cottage", "cottage easy 1\na down 1\nb down 1\nb left 1\nd up 2\nd left 1\n")
+    lines = ["load part", "hint", "undo", "hint", "restart 2", "hint"]
+    expect replies("--level easy --site 2", lines) == """
+      Site 1 (easy)   Slides: 5   Par: 10   Bolted: 0 of 4
+      You load "part", with 5 slides.
+      Try "d left 2". You can finish in 6 slides.
+      Site 1 (easy)   Slides: 4   Par: 10   Bolted: 0 of 4
+      You take back a slide.
+      Try "d left 3". You can finish in 6 slides.
+      Site 1 (easy)   Slides: 2   Par: 10   Bolted: 0 of 4
+      You begin again and replay 2 slides.
+      Try "b left 1". You can finish in 8 slides.
+      """
+  })
+}
