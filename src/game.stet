@@ -145,11 +145,19 @@ pub fn Game.solve(self) -> List<Slide>? {
     is_solution(@site, slides) and takes_at_least(@site, slides.size)
   }
 
+  claim if result is some(slides) { ends_with_lowest_count(@history, @site, slides) }
   claim (result is none) == is_hopeless(@site)
 
   slides = try @deal.survey.solve(@site)
   if not finishes(@site, slides) { panic("the search and the rules disagree") }
   slides
+}
+
+// After these parts, no other way of finishing the site ends with a lower count.
+spec fn ends_with_lowest_count(parts: [Slide], site: Site, slides: [Slide]) -> Bool {
+  every other: List<Slide> {
+    if is_solution(site, other) { count_of(parts + slides) <= count_of(parts + other) }
+  }
 }
 
 // The site can be finished all through the first `count` slides, and at the end of no later one.

@@ -1,4 +1,6 @@
 import ./deal { Deal, Level, SiteNumber }
+import ./joining
+import ./lot { Direction }
 import ./random_play { random_game }
 
 // A shortest solution to this site.
@@ -129,6 +131,47 @@ test "a hint warns just if going a square at a time would bolt the piece too soo
     expect reply.lines()[1..].join("\n") == warnings.join("\n")
     game.slide(slide)
   }
+}
+
+// Tries every slide. Returns each that leaves hope, with the count at which it lets the site be
+// finished. One that's typed in parts needn't be tried, since it costs the same in one go.
+fn final_counts(game: Game) -> List<(Slide, Int)> {
+  var counts = List<(Slide, Int)>()
+  for piece in 0..game.site.pieces.size {
+    for direction in Direction.all {
+      for distance in 1..=7 {
+        slide = Slide { piece, direction, distance }
+        var next = copy game.site
+        next.slide(slide) catch _ { break }
+        rest = game.deal.survey.solve(next) else continue
+        counts.push((slide, joining.join(game.history + [slide]).size + rest.size))
+      }
+    }
+  }
+
+  counts
+}
+
+fn count_after_hints(take game: Game) -> Int {
+  while not game.site.is_finished() { game.slide(suggested(say(edit game, ["hint"]))) }
+  game.slide_count()
+}
+
+test "from anywhere, typing each hint finishes with the lowest count there is" (
+  level: Level,
+  number: SiteNumber,
+) {
+  var game = hopeful_game(level, number)
+  while final_counts(game).min_by(((_, count)) => count) is some((best, lowest)) {
+    expect count_after_hints(game) == lowest
+
+    // Where it's safe, this goes on by just one square, since random play seldom stops partway.
+    game.slide(
+      if game.site.bolts_if_cut_short(best) { best } else { Slide { ..best, distance: 1 } }
+    )
+  }
+
+  expect game.site.is_finished()
 }
 
 test "the player is told as soon as a bolted piece makes the site hopeless" {
