@@ -24,6 +24,8 @@ None.
 14. The count is always the number of slides that `slides` lists.
 15. Unless I say `anyway`, saving never loses a slide or a part that the older file held.
 16. A hint warns me exactly when stopping partway through it could bolt the piece.
+17. Wherever I am, typing each hint in one go finishes the site with the lowest count that further
+    slides could give.
 
 ## Other rules that a player would notice
 - The street runs along the whole front of the lot. She walks up, down, left and right, never

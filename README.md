@@ -54,9 +54,9 @@ foundation bolts the piece.
 If a hint slides a piece across its own foundation, it tells you to type it in one go, since
 stopping on the way can bolt the piece down.
 
-Hints take no account of joining: their number includes the slide that they suggest, even if that
-would join your last, and they may suggest another piece when going on with your last slide would
-cost less.
+If a slide that would join your last begins a shortest solution, the hint suggests it, or the
+shortest of them if there are several. So from anywhere, the hints finish with the lowest count
+that you can still get. A hint's number includes the slide that it suggests, even one that joins.
 
 Par is the fewest slides that finish the site: 7 to 11 on `easy`, 14 to 22 on `medium`, and 26 to 60
 on `hard`.

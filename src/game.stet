@@ -138,7 +138,8 @@ pub fn Game.restart(edit self, count: Size = 0) {
   }
 }
 
-// Returns a shortest sequence that finishes the site from here, or none if it's hopeless.
+// Returns a shortest sequence that finishes the site from here, or none if it's hopeless. It
+// prefers one whose first slide joins the last, since that slide is free.
 pub fn Game.solve(self) -> List<Slide>? {
   claim never panics
   claim if result is some(slides) {
@@ -146,17 +147,79 @@ pub fn Game.solve(self) -> List<Slide>? {
   }
 
   claim if result is some(slides) { ends_with_lowest_count(@history, @site, slides) }
+  claim if result is some(slides) { joins_if_it_can(@history, @site, slides) }
   claim (result is none) == is_hopeless(@site)
 
-  slides = try @deal.survey.solve(@site)
+  shortest = try @deal.survey.solve(@site)
+  slides = @solve_by_joining(shortest.size) else shortest
   if not finishes(@site, slides) { panic("the search and the rules disagree") }
+  proof joining_costs_least(@history, @site, slides)
   slides
+}
+
+// Returns a solution of this size whose first slide joins the last, and is as short as it can be.
+fn Game.solve_by_joining(self, size: Size) -> List<Slide>? {
+  proved require takes_at_least(@site, size)
+  claim never panics
+  claim if result is some(slides) { is_joining_solution(@history, @site, slides, size) }
+  claim every other: List<Slide> {
+    if is_joining_solution(@history, @site, other, size) {
+      result is some(slides) and slides[0].distance <= other[0].distance
+    }
+  }
+
+  last = try @history.last()
+  proof site.fits_the_lot(@site)
+  for distance in 1..max(@site.lot.width, @site.lot.depth) {
+    invariant every other: List<Slide> {
+      if is_joining_solution(@history, @site, other, size) { other[0].distance >= distance }
+    }
+
+    first = Slide { ..last, distance }
+    var next = copy @site
+    proof site.goes_on(@site, next)
+    next.slide(first) catch _ { continue }
+    proof site.goes_on(@site, next)
+    rest = @deal.survey.solve(next) else continue
+    proof site.goes_back(@site, first, next, rest)
+    if rest.size < size { return [first] + rest }
+  }
+
+  none
 }
 
 // After these parts, no other way of finishing the site ends with a lower count.
 spec fn ends_with_lowest_count(parts: [Slide], site: Site, slides: [Slide]) -> Bool {
   every other: List<Slide> {
     if is_solution(site, other) { count_of(parts + slides) <= count_of(parts + other) }
+  }
+}
+
+spec fn is_joining_solution(parts: [Slide], site: Site, slides: [Slide], size: Int) -> Bool {
+  is_solution(site, slides) and slides.size == size and size > 0 and carries_on(parts, slides[0])
+}
+
+// If a solution of this size can begin by joining the last part, this one does, and goes no
+// further.
+spec fn joins_if_it_can(parts: [Slide], site: Site, slides: [Slide]) -> Bool {
+  every other: List<Slide> {
+    if is_joining_solution(parts, site, other, slides.size) {
+      carries_on(parts, slides[0]) and slides[0].distance <= other[0].distance
+    }
+  }
+}
+
+// Only a solution's first slide can be free, so no longer one costs less.
+proof fn joining_costs_least(parts: [Slide], site: Site, slides: [Slide]) {
+  require takes_at_least(site, slides.size), joins_if_it_can(parts, site, slides)
+  claim ends_with_lowest_count(parts, site, slides)
+
+  joining.counts_add_up(parts, slides)
+  prove every other: List<Slide> {
+    if is_solution(site, other) { count_of(parts + slides) <= count_of(parts + other) }
+  } by {
+    joining.counts_add_up(parts, other)
+    joining.joined_solves_it_too(site, other)
   }
 }
 
@@ -296,4 +359,22 @@ pub proof fn hints_lead_on(game: Game, next: Game) {
   claim if game.solve() returns some(slides) { slides.is_empty() == game.site.is_finished() }
 
   site.goes_on(game.site, next.site)
+}
+
+// Typing a hint never raises the count that the hints end with, so they do end with the lowest.
+pub proof fn hints_keep_their_count(game: Game, next: Game) {
+  claim if game.solve() returns some(slides)
+      and slides.first() is some(hint)
+      and is_slide(game.site, hint, next.site)
+      and next.history == game.history + [hint]
+      and next.solve() returns some(rest) {
+    count_of(next.history + rest) <= count_of(game.history + slides)
+  }
+
+  site.goes_on(game.site, next.site)
+  prove every slides: List<Slide> {
+    if slides.size > 0 and next.history == game.history + [slides[0]] {
+      next.history + slides[1..] == game.history + slides
+    }
+  }
 }

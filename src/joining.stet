@@ -1,7 +1,7 @@
 // A slide counts once, even if it's typed in several parts.
 part proofs/joining
 
-import ./site { Site, Slide, is_slide, leads_to }
+import ./site { Site, Slide, is_slide, is_solution, leads_to }
 
 // This part moves the same piece the same way as the last of those before it.
 pub fn joins_last(earlier: [Slide], next: Slide) -> Bool {

@@ -17,8 +17,9 @@ const help = """
   count as one, and undo takes back only the last part that you typed.
 
     a left 2       slide A two squares: up, down, left or right ("al2" for short)
-    hint           suggest the next slide of a shortest solution, and warn you
-                   if stopping partway through it could bolt the piece down
+    hint           suggest the next slide of a shortest solution: if it can,
+                   one that joins your last. It warns you if stopping partway
+                   could bolt the piece down
     undo           take back a slide, unless it bolted a piece down
     slides         list the slides that count
     restart        begin this site again

@@ -133,6 +133,18 @@ test "a hint warns just if going a square at a time would bolt the piece too soo
   }
 }
 
+test "of two slides that would join and do as well, a hint suggests the shorter" {
+  var game = Game.new(Deal.new(:easy, 87))
+  expect say(edit game, ["dr", "bu", "hint"]) == `Try "b up 1". You can finish in 9 slides.`
+  expect say(edit game, ["bu2", "hint"]).contains("You can finish in 8 slides.")
+}
+
+test "a hint doesn't go on with the last slide just because that's free" {
+  var game = first_site()
+  expect say(edit game, ["du2", "cu", "hint"]) == `Try "a down 1". You can finish in 9 slides.`
+  expect say(edit game, ["cu", "hint"]).contains("You can finish in 9 slides.")
+}
+
 // Tries every slide. Returns each that leaves hope, with the count at which it lets the site be
 // finished. One that's typed in parts needn't be tried, since it costs the same in one go.
 fn final_counts(game: Game) -> List<(Slide, Int)> {
@@ -275,7 +287,7 @@ test "help says how to replace a save" {
 
 test "help says what a hint does" {
   var game = first_site()
-  expect say(edit game, ["help"]).contains("stopping partway through it could bolt the piece")
+  expect say(edit game, ["help"]).contains(each("one that joins your last", "stopping partway"))
 }
 
 test "help says that slides join" {

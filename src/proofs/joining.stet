@@ -11,6 +11,17 @@ pub proof fn count_grows(parts: [Slide], kept: Int) {
   if kept < parts.size { count_grows(parts[..parts.size - 1], kept) }
 }
 
+// Where two lists of parts meet, at most one slide is saved.
+pub proof fn counts_add_up(parts: [Slide], more: [Slide]) {
+  spec joins = more.size > 0 and carries_on(parts, more[0])
+  claim count_of(parts + more) == count_of(parts) + count_of(more) - if joins { 1 } else { 0 }
+  claim if more.size > 0 { carries_on(parts, joined(more)[0]) == joins }
+
+  decreases more.size
+
+  if more.size > 0 { counts_add_up(parts, more[..more.size - 1]) }
+}
+
 pub proof fn counts_like_its_route(parts: [Slide]) {
   claim count_of(route(parts)) == count_of(parts)
   claim every next: Slide { carries_on(route(parts), next) == carries_on(parts, next) }
@@ -33,6 +44,17 @@ proof fn steps_count_once(earlier: [Slide], slide: Slide, count: Int) {
   decreases count
 
   if count > 1 { steps_count_once(earlier, slide, count - 1) }
+}
+
+pub proof fn joined_solves_it_too(start: Site, parts: [Slide]) {
+  require is_solution(start, parts)
+  claim is_solution(start, joined(parts))
+
+  prove every end: Site {
+    if leads_to(start, parts, end) { leads_to(start, joined(parts), end) }
+  } by {
+    joined_leads_there_too(start, parts, end)
+  }
 }
 
 // The rules allow each joined slide in one go, and it ends where its parts do.

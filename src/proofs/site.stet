@@ -71,6 +71,18 @@ pub proof fn goes_on(start: Site, next: Site) {
   }
 }
 
+// A slide and then a solution make a solution.
+pub proof fn goes_back(start: Site, first: Slide, next: Site, rest: [Slide]) {
+  require is_slide(start, first, next), is_solution(next, rest)
+  claim is_solution(start, [first] + rest)
+
+  prove every end: Site {
+    if leads_to(next, rest, end) { leads_to(start, [first] + rest, end) }
+  } by {
+    adds_first(start, first, next, rest, end)
+  }
+}
+
 proof fn drops_first(start: Site, slides: [Slide], next: Site, end: Site) {
   require slides.size > 0
   claim if leads_to(start, slides, end) and is_slide(start, slides[0], next) {
@@ -243,6 +255,18 @@ proof fn retraces(before: [Piece], slide: Slide, after: [Piece], steps: Int) {
 pub proof fn is_short(before: Site, slide: Slide, after: Site) {
   require is_slide(before, slide, after)
   claim slide.distance < 7
+}
+
+// A piece would leave the lot before it had gone the length of the longer side.
+pub proof fn fits_the_lot(site: Site) {
+  spec side = max(site.lot.width, site.lot.depth)
+  claim every slide: Slide {
+    if is_legal(site.lot, site.pieces, slide) { slide.distance < side }
+  } by {
+    beyond = steps_from(site.pieces[slide.piece].squares[0], slide.direction, side)
+    prove covers(site.pieces, slide, side, beyond)
+    prove not can_step(site.lot, site.pieces, slide, side - 1)
+  }
 }
 
 // Two slides of one piece in one direction can be made as one.
