@@ -785,3 +785,29 @@ test "a hint knows the last slide after a load, an undo or a restart" with scena
       """
   })
 }
+
+test "a save with a capital in its name is loaded by that spelling, and never written"
+    with scenarios {
+  with_program(() => {
+    write_file("Mine.cottage", "cottage easy 1\na down 1\nb down 1\nb left 1\nd up 2\n")
+    write_file("Bad.cottage", "cottage easy 1\nundo\n")
+    lines = [
+      "load Mine", "load mine", "load MINE", "load Bad", "restart 1", "save Mine", "restart",
+      "load Mine",
+    ]
+    expect replies("--level easy --site 2", lines) == """
+      Site 1 (easy)   Slides: 4   Par: 10   Bolted: 0 of 4
+      You load "mine", with 4 slides.
+      Can't read "mine".
+      Can't read "mine".
+      Can't load "bad": line 2 isn't a slide.
+      Site 1 (easy)   Slides: 1   Par: 10   Bolted: 0 of 4
+      You begin again and replay 1 slide.
+      Saved 1 slide as "mine".
+      Site 1 (easy)   Slides: 0   Par: 10   Bolted: 0 of 4
+      Site 1 (easy)   Slides: 1   Par: 10   Bolted: 0 of 4
+      You load "mine", with 1 slide.
+      """
+    expect read_file("Mine.cottage") == "cottage easy 1\na down 1\nb down 1\nb left 1\nd up 2\n"
+  })
+}
