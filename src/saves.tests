@@ -111,3 +111,24 @@ test "a link is never saved over, wherever it leads"
   expect file_details.metadata(path_of("a"), follow: false)?.kind == :link
   expect contents_of("same") == "cottage easy 1\n" and contents_of("other") == "cottage easy 2\n"
 }
+
+const spellings: List<Text> = ["ab", "Ab", "aB", "AB"]
+
+test "of any files, load reads the lower-case one, or else the one that was typed" (
+  is_there: [Bool; 4],
+) with Fs, Disk, FileInfo, FileControl = FakeDisk.new() {
+  // Each file has its own site, which shows which was read.
+  for at, spelling in spellings {
+    if is_there[at] { io.save("./{spelling}.cottage", "cottage easy {at + 1}\n") }
+  }
+
+  for typed, spelling in spellings {
+    var game = Game.new(Deal.new(:easy, 9))
+    reply = talk.respond(edit game, "load {spelling}") else panic("the game ended")
+    if [0, typed].first_where(at => is_there[at]) is some(at) {
+      expect game.deal.number == at + 1 and reply.ends_with(`You load "ab", with 0 slides.`)
+    } else {
+      expect game.deal.number == 9 and reply == `Can't read "ab".`
+    }
+  }
+}
