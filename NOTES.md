@@ -48,14 +48,15 @@ None.
 - A save counts as made once it has replaced the older one, even if the disk can't confirm that.
 - A save has to be a plain file. A link can't be saved over, and only loads if it leads to another
   save in the same folder.
+- A folder, a pipe or a broken link called mine.cottage keeps `load Mine` from trying Mine.cottage.
 - A load reports the problem on the earliest line. Bytes that aren't UTF-8 only spoil their own
   line, and a byte order mark at the start is ignored.
 - A hint is free, and doesn't make the slide.
 - `new` keeps the current level unless it's given one, and picks a number up to 99,999 unless it's
   given one. A site's number, or a distance, above 2^63 - 1 is refused as a typing mistake.
 - Two numbers may give the same site, as easy 39 and 3700 do.
-- Commands ignore case. An empty line draws the site again, and `h`, `u`, `?` and `q` stand for
-  `hint`, `undo`, `help` and `quit`.
+- Commands ignore case, apart from the name that `load` falls back on. An empty line draws the site
+  again, and `h`, `u`, `?` and `q` stand for `hint`, `undo`, `help` and `quit`.
 - The end of the input ends the game, as `quit` does, and nothing is saved.
 - A line or a save may be of any length, and is held in memory whole.
 - If the input can't be read, the program says so and exits with 1. If the output can't be written,

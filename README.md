@@ -64,9 +64,11 @@ on `hard`.
 ## Saves
 
 Nothing is saved unless you ask. A name is 1 to 20 letters, digits or hyphens, and capitals are read
-as lower case. If a save fails, any older one stays whole. The file is plain text, so you can swap
-solutions. It has the level and number, and then each slide that counts, with a line for each part
-that you typed:
+as lower case. But if the folder has nothing called mine.cottage, `load Mine` tries the name exactly
+as you typed it, and reads Mine.cottage. `save` only looks at and writes the lower-case file.
+
+If a save fails, any older one stays whole. The file is plain text, so you can swap solutions. It
+has the level and number, and then each slide that counts, with a line for each part that you typed:
 
     cottage easy 1
     a down 1

@@ -4,9 +4,12 @@ import ./drawing { piece_letter }
 import ./lot { Direction }
 import ./site { Distance, Slide }
 
-const name_bytes = ascii_set_where(byte => byte is 'a'..='z' | '0'..='9' | '-')
+const name_bytes = ascii_set_where(byte => byte is 'a'..='z' | 'A'..='Z' | '0'..='9' | '-')
 
-pub type SaveName = Text where 1 <= it.size <= 20 and it.bytes.all(byte => name_bytes.has(byte))
+// A save's name as the player typed it, which may have capitals.
+pub type TypedName = Text where 1 <= it.size <= 20 and it.bytes.all(byte => name_bytes.has(byte))
+
+pub type SaveName = TypedName where it == it.lower_ascii()
 
 pub type Command =
   | slide(Slide)
@@ -17,7 +20,7 @@ pub type Command =
   | replay(count: Int?)  // This is "restart N". The count is none if N isn't a whole number.
   | new(level: Level?, number: SiteNumber?)
   | save(name: SaveName, anyway: Bool)
-  | load(SaveName)
+  | load(TypedName)
   | look
   | help
   | quit
@@ -45,7 +48,7 @@ pub fn parse(line: Str) -> Command {
     ["new", level, number] => :new(parse_level(level), parse_number(number))
     ["save", name] => :save(parse_name(name), false)
     ["save", name, "anyway"] => :save(parse_name(name), true)
-    ["load", name] => :load(parse_name(name))
+    ["load", _] => :load(parse_name(line.words().list()[1]))
     ["save", ..] | ["load", ..] => fail Mistake.bad_name
     ["help"] | ["?"] => :help
     ["quit"] | ["q"] => :quit
@@ -65,7 +68,7 @@ pub fn parse_number(word: Str) -> SiteNumber {
   SiteNumber.of(number) else fail Mistake.bad_site
 }
 
-fn parse_name(word: Str) -> SaveName { SaveName.of(word) else fail Mistake.bad_name }
+fn parse_name(word: Str) -> TypedName { TypedName.of(word) else fail Mistake.bad_name }
 
 // Reads "a left 2". The direction may be cut to its first letter, and spaces are optional.
 fn parse_slide(text: Str) -> Slide {

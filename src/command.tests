@@ -57,6 +57,8 @@ test "a save's name is 1 to 20 letters, digits or hyphens, in lower case" {
   expect parse("save {name}") == :save(name, false) and parse("load {name}") == :load(name)
 }
 
+test "load keeps the name as it was typed" { expect parse(" LOAD \t My-2nd ") == :load("My-2nd") }
+
 test "anyway may follow a save's name, and is a name itself" {
   expect parse("Save A  ANYWAY ") == :save("a", true)
   expect parse("save anyway") == :save("anyway", false)

@@ -1,7 +1,7 @@
 // Keeps an attempt in a plain text file, which players may edit and swap.
 import file_details
 import io
-import ./command { SaveName }
+import ./command { SaveName, TypedName }
 import ./deal { Deal }
 import ./game { Game }
 import ./site { Refusal, Site, Slide }
@@ -22,7 +22,7 @@ pub fn save(game: Game, name: SaveName, anyway: Bool) {
     path == path_of(name)
       and (anyway
         or (any file_details.metadata(at, follow) returned none { at == path and not follow })
-        or any load(from) returned older { from == name and begins_with(game, older) })
+        or any read_game(from) returned older { from == name and begins_with(game, older) })
   }
 
   claim never uses files except [files.read, io.save]
@@ -44,28 +44,35 @@ fn check_nothing_is_lost(game: Game, name: SaveName) {
   // Even "anyway" couldn't replace a folder, a link or a pipe.
   if found.kind is not :file { fail io.error(path, :not_file) }
 
-  older = load(name) catch _ { fail WouldLoseWork {} }
+  older = read_game(name) catch _ { fail WouldLoseWork {} }
   is_same_site = older.deal.level == game.deal.level and older.deal.number == game.deal.number
   if not is_same_site or older.history != game.history.first_items(older.history.size) {
     fail WouldLoseWork {}
   }
 }
 
-pub fn load(name: SaveName) -> Game { decode(contents_of(name) else fail CannotLoad.unreadable) }
+// Reads the file whose name is in lower case, or if nothing has that name, the one that was typed.
+pub fn load(typed: TypedName) -> Game {
+  name: SaveName = typed.lower_ascii()
+  is_there = io.exists(path_of(name)) catch _ { fail CannotLoad.unreadable }
+  read_game(if is_there { name } else { typed })
+}
+
+fn read_game(name: TypedName) -> Game { decode(contents_of(name) else fail CannotLoad.unreadable) }
 
 // Returns none if the file is missing or unreadable.
-fn contents_of(name: SaveName) -> Text? {
+fn contents_of(name: TypedName) -> Text? {
   stat = try stat_of(name)
   if stat.kind is not :file { return none }  // Reading a named pipe would hang the game.
   contents = io.read(path_of(name)) catch _ { return none }
   contents.utf8_lossy()
 }
 
-fn stat_of(name: SaveName) -> io.Stat? {
+fn stat_of(name: TypedName) -> io.Stat? {
   io.stat(path_of(name)) catch _ { none }
 }
 
-fn path_of(name: SaveName) -> Path { "./{name}.cottage" }
+fn path_of(name: TypedName) -> Path { "./{name}.cottage" }
 
 // Each part has its own line, so that undo takes back the same after a load.
 fn encode(game: Game) -> Text {

@@ -132,3 +132,24 @@ test "of any files, load reads the lower-case one, or else the one that was type
     }
   }
 }
+
+test "anything that has the lower-case name keeps load from trying the typed one"
+    with Fs, Disk, FileInfo, FileControl = FakeDisk.new() {
+  io.save(path_of("Ab"), "cottage easy 1\n")
+  match each("folder", "pipe", "broken link", "junk") {
+    "folder" => io.make_folders(path_of("ab"))
+    "pipe" => file_details.make_pipe(path_of("ab"), 0o600)
+    "broken link" => file_details.make_symlink("missing.cottage", path_of("ab"))
+    else => io.save(path_of("ab"), "buy milk")
+  }
+
+  expect load("Ab") fails :unreadable | :not_a_save
+}
+
+test "where the disk ignores case, a plain save keeps a file with a capital in its name"
+    with Fs, Disk, FileInfo, FileControl = FakeDisk.new() {
+  Fs.ignores_case = true
+  io.save(path_of("Ab"), "cottage easy 2\n")
+  expect save(Game.new(Deal.new(:easy, 1)), "ab", anyway: false) fails WouldLoseWork
+  expect load("aB").deal.number == 2
+}

@@ -1,6 +1,6 @@
 // Carries out the player's commands, and words the replies.
 import io
-import ./command { SaveName }
+import ./command { SaveName, TypedName }
 import ./deal { Deal, random_number }
 import ./drawing { draw, piece_letter }
 import ./game { Game }
@@ -28,7 +28,8 @@ const help = """
     save mine      write this attempt to the text file mine.cottage in this folder
                    (if that file holds something that this attempt doesn't, it's
                    kept, unless you type "save mine anyway")
-    load mine      replace this game with the one in mine.cottage
+    load mine      replace this game with the one in mine.cottage ("load Mine"
+                   reads Mine.cottage, if there's no mine.cottage)
     look           draw the site again
     help           show this
     quit           leave
@@ -170,8 +171,9 @@ fn save(game: Game, name: SaveName, anyway: Bool) -> Text {
   "Saved {count_slides(game.slide_count())} as \"{name}\"."
 }
 
-fn load(edit game: Game, name: SaveName) -> Text {
-  game = saves.load(name) catch problem {
+fn load(edit game: Game, typed: TypedName) -> Text {
+  name = typed.lower_ascii()
+  game = saves.load(typed) catch problem {
     reason = match problem {
       :unreadable => return "Can't read \"{name}\"."
       :not_a_save => "it isn't a saved game."

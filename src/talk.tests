@@ -285,6 +285,11 @@ test "help says how to replace a save" {
   expect say(edit game, ["help"]).contains(`unless you type "save mine anyway"`)
 }
 
+test "help says how to load a name with a capital" {
+  var game = first_site()
+  expect say(edit game, ["help"]).contains("reads Mine.cottage, if there's no mine.cottage")
+}
+
 test "help says what a hint does" {
   var game = first_site()
   expect say(edit game, ["help"]).contains(each("one that joins your last", "stopping partway"))
