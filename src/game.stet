@@ -177,9 +177,9 @@ fn Game.solve_by_joining(self, size: Size) -> List<Slide>? {
 
     first = Slide { ..last, distance }
     var next = copy @site
-    proof site.goes_on(@site, next)
+    proof site.goes_on(@site, next)  // No solution begins with a slide that's refused.
     next.slide(first) catch _ { continue }
-    proof site.goes_on(@site, next)
+    proof site.goes_on(@site, next)  // The rest of one that begins this way is a solution too.
     rest = @deal.survey.solve(next) else continue
     proof site.goes_back(@site, first, next, rest)
     if rest.size < size { return [first] + rest }

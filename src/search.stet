@@ -74,6 +74,8 @@ pub fn Survey.of(site: Site, max_positions: Size) -> Survey? {
 
     invariant count + min(frontier.size, 1) <= slides_left.size
     invariant is_sound(board, site, slides_left)
+
+    // The whole frontier is the same number of slides from the finish.
     invariant every position in frontier { slides_left.get(position) == count }
 
     count += 1
@@ -307,7 +309,7 @@ inline fn Board.add_moves(
     invariant distance >= 1 and from == stepped(start, direction, distance - 1)
     invariant every step in 0..distance - 1 { allows_step(self, position, piece, direction, step) }
     invariant are_allowed(self, position, moves)
-    invariant from != 0 and from & fence == 0
+    invariant from != 0 and from & fence == 0  // The piece is still on the lot.
     invariant every slide: Slide {
       if slide.piece == piece and slide.direction == direction and slide.distance < distance {
         moves.has((slide, after(self, position, slide)))
@@ -320,7 +322,7 @@ inline fn Board.add_moves(
       break
     }
 
-    proof keeps_inside_fence(from, direction, room)
+    proof keeps_inside_fence(from, direction, room)  // It had room, so it's still on the lot.
     moves.push((Slide { piece, direction, distance }, with_piece(position, piece, to)))
     from = to
     distance += 1

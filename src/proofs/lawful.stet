@@ -116,9 +116,7 @@ proof fn room_is_ground(board: Board, site: Site, index: Int, bit: Int) {
   require has_bit(room_for(board, position_for(site), index), bit)
   claim has_bit(board.ground, bit)
 
-  occupied = occupied_by(board, position_for(site), site.pieces.size)
   is_placed(board, site, index)
-  combines(board.ground, occupied, bit)
 }
 
 proof fn room_is_free(board: Board, site: Site, index: Int, square: Square) {

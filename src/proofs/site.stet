@@ -120,8 +120,10 @@ pub proof fn only_bolts_end_hope(before: Site, slide: Slide, after: Site) {
 
   stays_hopeless(before, slide, after)
   if not after.pieces[slide.piece].is_bolted() {
-    // A loose piece can slide back, so the same argument runs the other way.
+    // A loose piece can slide back.
     can_be_undone(after, slide)
+
+    // So the same argument runs the other way.
     stays_hopeless(after, slide.reversed(), before)
   }
 }

@@ -100,10 +100,6 @@ proof fn spreads_no_further(part: Squares, whole: Squares, free: Squares) {
   require part & ~whole == 0
   claim spread(part, free) & ~spread(whole, free) == 0
 
-  prove every bit in 0..64 {
-    if has_bit(part, bit) { has_bit(whole, bit) }
-  }
-
   is_subset(spread(part, free), spread(whole, free))
 }
 
