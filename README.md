@@ -84,7 +84,7 @@ same level and number, and its slides, part for part, are the first parts of you
 them. Any other file, even an empty or unreadable one, is left alone until you type
 `save mine anyway`. Neither form replaces a folder, a link or a pipe.
 
-You can still lose work in three ways:
+There are three limits:
 - `restart`, `new` and `load` drop an unsaved attempt without asking.
 - A plain `save` may not notice one that's made elsewhere at the same moment, and can replace it.
 - A file that was cut short in copying loads as whatever it now says.
@@ -122,6 +122,10 @@ typing `undo`, `hint`, `slides`, `new` or a plain `restart` to the code that car
 - A hint is always allowed, and if you type it in one go, the next hint has fewer slides left.
 - The site can be finished in as many slides as a hint says, and in no fewer, counting the first
   even if it would join your last.
+- Typing each hint in one go ends with the lowest count that any further slides could give. If a
+  slide that joins your last begins a shortest solution, the hint is the shortest such slide.
+- The check behind a hint's second line finds just those slides that would bolt the piece if they
+  were cut short. Printing the line when it does is only tested.
 - The search calls a site hopeless exactly when no sequence finishes it.
 - The search can't crash the program, as a site is dealt or for a hint.
 - Every piece starts loose, and par is within its level's range.
@@ -140,7 +144,10 @@ typing `undo`, `hint`, `slides`, `new` or a plain `restart` to the code that car
 - `restart N` stays on the same site, and keeps just the first N slides, with all their parts.
   Unless N is from 0 to the count, it changes nothing.
 - A load that fails changes nothing in the game.
-- Only `save` writes a file.
+- Only `save` writes a file, and only under the name that was read.
+- Without `anyway`, it only writes after finding nothing under that name, or after loading the file
+  and finding that it has the same level and number, and the first parts of your attempt (this is in
+  src/saves.stet). Turning the name into a path, and reading and writing the text, are only tested.
 
 **Only tested:**
 - That dealing and searching end. Dealing tries random plans until one suits, which took at most
@@ -152,6 +159,7 @@ typing `undo`, `hint`, `slides`, `new` or a plain `restart` to the code that car
   random games.
 - That a save that fails leaves the older one whole. It's tried with a full or failing disk, a kill,
   a power cut, and two players saving at once.
+- That a plain `save` goes ahead whenever it would lose nothing, and which file `load` reads.
 - That 100,000 slides list, restart, save and load within seconds (test/long_attempt.py). On hard
   site 12, each took under half a second.
 - Commands, replies and the drawing, including why a slide or a file is refused, which slides are
