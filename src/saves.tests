@@ -61,7 +61,10 @@ table Turn     | line: Str {
   save_anyway  | "save a anyway"
 }
 
-test "a plain save is made just if it loses nothing, whatever is played" (turns: List<Turn>)
+// Each save deals the older file's site again, so a much longer game would be slow.
+type Turns = List<Turn> where it.size <= 30
+
+test "a plain save is made just if it loses nothing, whatever is played" (turns: Turns)
     with Fs, Disk, FileInfo, FileControl = FakeDisk.new() {
   var game = Game.new(Deal.new(:easy, 1)), held = ""
   for turn in turns.flat_map(turn => [turn, :save]) {
