@@ -811,3 +811,139 @@ test "a save with a capital in its name is loaded by that spelling, and never wr
     expect read_file("Mine.cottage") == "cottage easy 1\na down 1\nb down 1\nb left 1\nd up 2\n"
   })
 }
+
+test "refusals, typing mistakes and short commands change nothing, and q ends the game"
+    with scenarios {
+  with_program(() => {
+    lines = [
+      "u",
+      "b right",
+      "b down",
+      "e left",
+      "a north",
+      "quit now",
+      "a down 0",
+      "a down 9223372036854775808",
+      "a down 9223372036854775807",
+      "",
+      "h",
+      "q",
+      "ad",
+    ]
+    expect replies("--level easy --site 1", lines) == """
+      There's no slide to take back.
+      No: beam B would hit the cottage.
+      No: beam B would hit stair unit A.
+      There's no piece E.
+      I don't know that command. Try "a left 2", or "help".
+      I don't know that command. Try "a left 2", or "help".
+      Say how many squares to slide, from 1 up, as in "a left 2".
+      Say how many squares to slide, from 1 up, as in "a left 2".
+      No: stair unit A would leave the lot.
+      Site 1 (easy)   Slides: 0   Par: 10   Bolted: 0 of 4
+      Try "a down 1". You can finish in 10 slides.
+      """
+  })
+}
+
+test "a loaded game can be finished over par, and then nothing moves" with scenarios {
+  with_program(() => {
+    write_file("long.cottage", "cottage easy 1\nbl\nbr\nad\nbd\nbl\ndu2\ndl3\ncu3\nar3\nau\nbd\n")
+    expect replies("--level easy --site 2", ["load long", "dd", "hint", "du", "undo"]) == """
+      Site 1 (easy)   Slides: 11   Par: 10   Bolted: 3 of 4
+      You load "long", with 11 slides.
+      Site 1 (easy)   Slides: 12   Par: 10   Bolted: 4 of 4
+      The tower goes up, and the cottage stays put! You took 12 slides.
+      That's 2 over par. Type "new" for another site.
+      Every piece is bolted down.
+      No: beam D is bolted down for good.
+      That slide bolted a piece down for good. Type "restart" to begin again.
+      """
+  })
+}
+
+test "new takes any number from 1 to the largest, and refuses anything else" with scenarios {
+  with_program(() => {
+    lines = [
+      "new 2",
+      "new tricky",
+      "new 0",
+      "new easy 9223372036854775808",
+      "NEW Easy 9223372036854775807",
+      "slides",
+    ]
+    expect replies("--level hard --site 12", lines) == """
+      Site 2 (hard)   Slides: 0   Par: 30   Bolted: 0 of 7
+      Choose easy, medium or hard, and a number from 1 up, as in "new hard 12".
+      Choose easy, medium or hard, and a number from 1 up, as in "new hard 12".
+      Choose easy, medium or hard, and a number from 1 up, as in "new hard 12".
+      Site 9223372036854775807 (easy)   Slides: 0   Par: 10   Bolted: 0 of 4
+      No slides yet.
+      """
+  })
+}
+
+test "a restart that keeps a joined slide that went wrong gets the warning again" with scenarios {
+  with_program(() => {
+    lines = ["du", "dd", "du", "du", "slides", "restart 3", "restart 2"]
+    expect replies("--level easy --site 24", lines) == """
+      Site 24 (easy)   Slides: 1   Par: 7   Bolted: 0 of 4
+      You slide beam D up 1.
+      Site 24 (easy)   Slides: 2   Par: 7   Bolted: 0 of 4
+      You slide beam D down 1.
+      Site 24 (easy)   Slides: 3   Par: 7   Bolted: 0 of 4
+      You slide beam D up 1.
+      Site 24 (easy)   Slides: 3   Par: 7   Bolted: 1 of 4
+      You bolt down beam D.
+      A bolted piece is in the way, so this site can't be finished.
+      Type "restart 2" to go back to just before it went wrong.
+      1. d up 1
+      2. d down 1
+      3. d up 2 (bolted)
+      Site 24 (easy)   Slides: 3   Par: 7   Bolted: 1 of 4
+      You begin again and replay 3 slides.
+      A bolted piece is in the way, so this site can't be finished.
+      Type "restart 2" to go back to just before it went wrong.
+      Site 24 (easy)   Slides: 2   Par: 7   Bolted: 0 of 4
+      You begin again and replay 2 slides.
+      """
+  })
+}
+
+test "after a load, a hint joins by the shorter slide, and not just because it's free"
+    with scenarios {
+  with_program(() => {
+    write_file("tie.cottage", "cottage easy 87\nd right 1\nb up 1\n")
+    write_file("free.cottage", "cottage easy 1\nd up 2\nc up 1\n")
+    expect replies("--level easy --site 2", ["load tie", "hint", "load free", "hint"]) == """
+      Site 87 (easy)   Slides: 2   Par: 10   Bolted: 0 of 4
+      You load "tie", with 2 slides.
+      Try "b up 1". You can finish in 9 slides.
+      Site 1 (easy)   Slides: 2   Par: 10   Bolted: 0 of 4
+      You load "free", with 2 slides.
+      Try "a down 1". You can finish in 9 slides.
+      """
+  })
+}
+
+test "a twin site's save is kept, a folder hides a capital, and a marked or cut save loads"
+    with scenarios {
+  with_program(() => {
+    write_file("twin.cottage", "cottage easy 39\n")
+    write_file("Mine.cottage", "cottage easy 1\n")
+    write_file("mine.cottage/keep.txt", "a folder has this name\n")
+    write_file("marked.cottage", "\u{feff}cottage easy 1\na down 1\n")
+    write_file("cut.cottage", "cottage easy 4\na down")
+    lines = ["save twin", "load Mine", "load marked", "load cut", "slides"]
+    expect replies("--level easy --site 3700", lines) == """
+      Not saved: "twin" holds something that this attempt doesn't.
+      Type "save twin anyway" to replace it.
+      Can't read "mine".
+      Site 1 (easy)   Slides: 1   Par: 10   Bolted: 0 of 4
+      You load "marked", with 1 slide.
+      Site 4 (easy)   Slides: 1   Par: 8   Bolted: 0 of 4
+      You load "cut", with 1 slide.
+      1. a down 1
+      """
+  })
+}
