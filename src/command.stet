@@ -12,7 +12,7 @@ pub type TypedName = Text where 1 <= it.size <= 20 and it.bytes.all(byte => name
 pub type SaveName = TypedName where it == it.lower_ascii()
 
 pub type Command =
-  | slide(Slide)
+  | slide(part: Slide)
   | hint
   | undo
   | slides

@@ -1,4 +1,8 @@
 // One player's attempt at one deal.
+//
+// Each move that the player types is a part. A slide is what counts: one part, or several in a row
+// that move the same piece the same way. The rules judge a part as they would a slide, so both have
+// the type Slide.
 import ./deal { Deal, finishes }
 import ./joining {
   are_first_slides, carries_on, count_of, is_whole, join, joined, joins_last, route,
@@ -11,18 +15,18 @@ import ./site {
 pub type Game {
   pub readonly deal: Deal,
   pub readonly site: Site,
-  // The slides that count, in the parts that were typed, since those are what undo takes back.
-  pub readonly history: List<Slide>,
+  // These aren't joined into slides, since undo takes back one part at a time.
+  pub readonly parts: List<Slide>,
   count: Size,  // How many slides those parts make up.
   // The most of those slides that a restart can keep, and still leave the site finishable.
   pub readonly safe_count: Size,
 }
-  // The site is always what the slides that count have made of the one that was dealt.
-  claim leads_to(@deal.start, @history, @site)
+  // The site is always what the parts have made of the one that was dealt.
+  claim leads_to(@deal.start, @parts, @site)
   // So the deal's survey, which hints and "hopeless" come from, still applies to it.
   claim has_same_plan(@site, @deal.survey.surveyed)
-  claim @count == count_of(@history)
-  claim is_last_hope(@deal.start, @history, @safe_count)
+  claim @count == count_of(@parts)
+  claim is_last_hope(@deal.start, @parts, @safe_count)
   claim every method except [restart] { keeps_bolted_pieces((old self).site.pieces, @site.pieces) }
   claim every method { identical(@deal, (old self).deal) }
 
@@ -32,109 +36,109 @@ pub fn Game.new(take deal: Deal) -> Game {
   claim identical(result.deal, old deal) and result.site == result.deal.start
   claim result.slide_count() == 0
 
-  Game { site: deal.start, deal, history: [], count: 0, safe_count: 0 }
+  Game { site: deal.start, deal, parts: [], count: 0, safe_count: 0 }
 }
 
 pub fn Game.slide_count(self) -> Size { @count }
 
 // Returns the slides that count, each with its parts joined.
 pub fn Game.slides(self) -> List<Slide> {
-  claim result == joined(@history) and result.size == @slide_count()
+  claim result == joined(@parts) and result.size == @slide_count()
 
   // Typing them as they're listed would give this very site.
   claim leads_to(@deal.start, result, @site)
 
-  proof joining.joined_leads_there_too(@deal.start, @history, @site)
-  join(@history)
+  proof joining.joined_leads_there_too(@deal.start, @parts, @site)
+  join(@parts)
 }
 
-// A slide that joins the last one adds nothing to the count, and nor does one that's refused.
-pub fn Game.slide(edit self, slide: Slide) {
-  claim succeeds == is_legal(old @site.lot, old @site.pieces, slide)
-  claim if succeeds { is_outcome(old @site.pieces, slide, @site.pieces) }
+// A part that joins the last one adds nothing to the count, and nor does one that's refused.
+pub fn Game.add_part(edit self, part: Slide) {
+  claim succeeds == is_legal(old @site.lot, old @site.pieces, part)
+  claim if succeeds { is_outcome(old @site.pieces, part, @site.pieces) }
   claim if fails { identical(self, old self) }
   claim @site.lot == old @site.lot
-  claim if succeeds { @history == old @history + [slide] }
-  claim @count == old @count + if succeeds and not carries_on(old @history, slide) { 1 } else { 0 }
+  claim if succeeds { @parts == old @parts + [part] }
+  claim @count == old @count + if succeeds and not carries_on(old @parts, part) { 1 } else { 0 }
 
   spec before = @site
-  proof is_safe_so_far(@deal.start, @history, @safe_count, @site)
+  proof is_safe_so_far(@deal.start, @parts, @safe_count, @site)
   was_safe = @safe_count == @count
-  @site.slide(slide)
-  if not joins_last(@history, slide) { @count += 1 }
-  @history.push(slide)
-  proof site.only_bolts_end_hope(before, slide, @site)
+  @site.slide(part)
+  if not joins_last(@parts, part) { @count += 1 }
+  @parts.push(part)
+  proof site.only_bolts_end_hope(before, part, @site)
 
-  // Any slide can be undone unless it bolts a piece, so no other kind can make the site hopeless.
-  is_fatal = @site.pieces[slide.piece].is_bolted() and @deal.survey.solve(@site) is none
+  // Any part can be undone unless it bolts a piece, so no other kind can make the site hopeless.
+  is_fatal = @site.pieces[part.piece].is_bolted() and @deal.survey.solve(@site) is none
 
   // A restart keeps whole slides, so it has to drop any parts that a fatal one has joined.
   if was_safe {
     @safe_count = if is_fatal { @count - 1 } else { @count }
   }
 
-  proof after_push(@deal.start, old @history, before, slide, @site, old @safe_count, @safe_count)
+  proof after_push(@deal.start, old @parts, before, part, @site, old @safe_count, @safe_count)
 }
 
 // Takes back the last part. That goes through the rules too, so it can't lift a bolted piece.
 pub fn Game.undo(edit self) {
   claim never panics
-  claim if (old @history).last() is some(last) {
+  claim if (old @parts).last() is some(last) {
     if (old @site).pieces[last.piece].is_bolted() {
       fails :bolted
     } else {
-      // The piece is back where that slide took it from, and nothing else has moved.
-      succeeds and is_slide(@site, last, old @site) and @history + [last] == old @history
+      // The piece is back where that part took it from, and nothing else has moved.
+      succeeds and is_slide(@site, last, old @site) and @parts + [last] == old @parts
     }
   } else {
     fails :no_slides
   }
 
   // No other site fits that, so it's the very one that the player had.
-  claim if succeeds and (old @history).last() is some(last) {
+  claim if succeeds and (old @parts).last() is some(last) {
     every before: Site {
       if is_slide(before, last, old @site) { @site == before }
     }
   }
 
   claim if fails { identical(self, old self) }
-  claim if succeeds and (old @history).last() is some(last) {
-    @count == old @count - if carries_on(@history, last) { 0 } else { 1 }
+  claim if succeeds and (old @parts).last() is some(last) {
+    @count == old @count - if carries_on(@parts, last) { 0 } else { 1 }
   }
 
-  last = @history.last() else fail CannotUndo.no_slides
+  last = @parts.last() else fail CannotUndo.no_slides
   proof site.can_be_undone(@site, last)
   @site.slide(last.reversed()) catch refusal {
     if refusal is :bolted { fail CannotUndo.bolted }
     panic("a loose piece can always go back the way that it came")
   }
 
-  _ = @history.pop()
-  if not joins_last(@history, last) { @count -= 1 }
+  _ = @parts.pop()
+  if not joins_last(@parts, last) { @count -= 1 }
   @safe_count = min(@safe_count, @count)
-  proof after_pop(@deal.start, old @history, @site, old @site, old @safe_count)
+  proof after_pop(@deal.start, old @parts, @site, old @site, old @safe_count)
 }
 
 // Gives up this attempt, and begins another on the same deal with the first `count` of its slides.
 pub fn Game.restart(edit self, count: Size = 0) {
   require count <= @slide_count()
-  claim are_first_slides(@history, count, old @history)
+  claim are_first_slides(@parts, count, old @parts)
   claim never panics
   claim if count == 0 { @site == @deal.start }
 
   // The restart that the warning names can be finished, and no later one can.
   claim is_hopeless(@site) == (count > old @safe_count)
 
-  parts = replace(edit @history, [])
+  parts = replace(edit @parts, [])
   @site = @deal.start
   @count = 0
   @safe_count = 0
-  for at, slide in parts {
-    invariant @history == parts[..at] and @count <= count
+  for at, part in parts {
+    invariant @parts == parts[..at] and @count <= count
 
-    if @count == count and not joins_last(@history, slide) { break }
-    proof site.stops_at(@deal.start, old @history, at, @site, old @site)
-    @slide(slide) catch _ { panic("a slide that was allowed is allowed again") }
+    if @count == count and not joins_last(@parts, part) { break }
+    proof site.stops_at(@deal.start, old @parts, at, @site, old @site)
+    @add_part(part) catch _ { panic("a part that was allowed is allowed again") }
   }
 }
 
@@ -146,14 +150,14 @@ pub fn Game.solve(self) -> List<Slide>? {
     is_solution(@site, slides) and takes_at_least(@site, slides.size)
   }
 
-  claim if result is some(slides) { ends_with_lowest_count(@history, @site, slides) }
-  claim if result is some(slides) { joins_if_it_can(@history, @site, slides) }
+  claim if result is some(slides) { ends_with_lowest_count(@parts, @site, slides) }
+  claim if result is some(slides) { joins_if_it_can(@parts, @site, slides) }
   claim (result is none) == is_hopeless(@site)
 
   shortest = try @deal.survey.solve(@site)
   slides = @solve_by_joining(shortest.size) else shortest
   if not finishes(@site, slides) { panic("the search and the rules disagree") }
-  proof joining_costs_least(@history, @site, slides)
+  proof joining_costs_least(@parts, @site, slides)
   slides
 }
 
@@ -161,18 +165,18 @@ pub fn Game.solve(self) -> List<Slide>? {
 fn Game.solve_by_joining(self, size: Size) -> List<Slide>? {
   proved require takes_at_least(@site, size)
   claim never panics
-  claim if result is some(slides) { is_joining_solution(@history, @site, slides, size) }
+  claim if result is some(slides) { is_joining_solution(@parts, @site, slides, size) }
   claim every other: List<Slide> {
-    if is_joining_solution(@history, @site, other, size) {
+    if is_joining_solution(@parts, @site, other, size) {
       result is some(slides) and slides[0].distance <= other[0].distance
     }
   }
 
-  last = try @history.last()
+  last = try @parts.last()
   proof site.fits_the_lot(@site)
   for distance in 1..max(@site.lot.width, @site.lot.depth) {
     invariant every other: List<Slide> {
-      if is_joining_solution(@history, @site, other, size) { other[0].distance >= distance }
+      if is_joining_solution(@parts, @site, other, size) { other[0].distance >= distance }
     }
 
     first = Slide { ..last, distance }
@@ -247,15 +251,15 @@ proof fn after_push(
   start: Site,
   parts: [Slide],
   before: Site,
-  slide: Slide,
+  part: Slide,
   after: Site,
   count: Int,
   next: Int,
 ) {
-  spec longer = parts + [slide]
+  spec longer = parts + [part]
 
   require is_last_hope(start, parts, count)
-  require leads_to(start, parts, before), is_slide(before, slide, after)
+  require leads_to(start, parts, before), is_slide(before, part, after)
   require next
     == if is_hopeless(before) {
       count
@@ -266,7 +270,7 @@ proof fn after_push(
   claim is_last_hope(start, longer, next)
 
   is_safe_so_far(start, parts, count, before)
-  site.only_bolts_end_hope(before, slide, after)
+  site.only_bolts_end_hope(before, part, after)
   prove every kept in 0..longer.size + 1 {
     every reached: Site {
       if leads_to(start, longer[..kept], reached) {
@@ -321,24 +325,24 @@ proof fn after_pop(start: Site, parts: [Slide], before: Site, now: Site, count: 
 pub proof fn par_is_never_beaten(game: Game) {
   claim if game.site.is_finished() { game.slide_count() >= game.deal.par() }
 
-  joining.joined_leads_there_too(game.deal.start, game.history, game.site)
+  joining.joined_leads_there_too(game.deal.start, game.parts, game.site)
 }
 
 // The same route gets the same count, however the player splits its slides.
 pub proof fn splitting_is_free(game: Game, other: Game) {
-  require route(game.history) == route(other.history)
+  require route(game.parts) == route(other.parts)
   claim game.slide_count() == other.slide_count()
 
-  joining.counts_like_its_route(game.history)
-  joining.counts_like_its_route(other.history)
+  joining.counts_like_its_route(game.parts)
+  joining.counts_like_its_route(other.parts)
 }
 
-// A save only needs the deal and the slides, since they decide where every piece stands.
-pub proof fn slides_decide_the_site(game: Game, other: Game) {
-  require other.deal.start == game.deal.start, other.history == game.history
+// A save only needs the deal and the parts, since they decide where every piece stands.
+pub proof fn parts_decide_the_site(game: Game, other: Game) {
+  require other.deal.start == game.deal.start, other.parts == game.parts
   claim other.site == game.site
 
-  site.has_one_end(game.deal.start, game.history, game.site, other.site)
+  site.has_one_end(game.deal.start, game.parts, game.site, other.site)
 }
 
 // A site isn't hopeless as it's dealt, so a restart always helps.
@@ -366,15 +370,15 @@ pub proof fn hints_keep_their_count(game: Game, next: Game) {
   claim if game.solve() returns some(slides)
       and slides.first() is some(hint)
       and is_slide(game.site, hint, next.site)
-      and next.history == game.history + [hint]
+      and next.parts == game.parts + [hint]
       and next.solve() returns some(rest) {
-    count_of(next.history + rest) <= count_of(game.history + slides)
+    count_of(next.parts + rest) <= count_of(game.parts + slides)
   }
 
   site.goes_on(game.site, next.site)
   prove every slides: List<Slide> {
-    if slides.size > 0 and next.history == game.history + [slides[0]] {
-      next.history + slides[1..] == game.history + slides
+    if slides.size > 0 and next.parts == game.parts + [slides[0]] {
+      next.parts + slides[1..] == game.parts + slides
     }
   }
 }

@@ -22,7 +22,7 @@ test "in a long random game, undo restores the site exactly" (level: Level, numb
     before = copy game.site
     piece = rng.below(level.piece_count)
     direction = Direction.all[rng.below(4)]
-    game.slide(Slide { piece, direction, distance: rng.between(1, 3) }) catch _ { continue }
+    game.add_part(Slide { piece, direction, distance: rng.between(1, 3) }) catch _ { continue }
     if game.site.pieces[piece].is_bolted() { earlier.clear() } else { earlier.push(before) }
   }
 }
@@ -50,7 +50,7 @@ test "the same route gets the same slides and count, however it's split" (
 
   var whole = Game.new(game.deal), split = Game.new(game.deal)
   for slide in game.slides() {
-    whole.slide(slide)
+    whole.add_part(slide)
     split.slide_by_squares(slide)
   }
 
@@ -67,7 +67,7 @@ fn Game.slide_by_squares(edit self, slide: Slide) {
     piece = @site.pieces[slide.piece]
     is_home_next = piece.squares[0].moved(slide.direction) == piece.foundation[0]
     distance = if is_home_next { min(2, left) } else { 1 }
-    @slide(Slide { ..slide, distance })
+    @add_part(Slide { ..slide, distance })
     left -= distance
   }
 }

@@ -16,7 +16,7 @@ pub fn random_game(level: Level, number: SiteNumber) -> Game {
 
     piece = rng.below(level.piece_count)
     direction = Direction.all[rng.below(4)]
-    game.slide(Slide { piece, direction, distance: rng.between(1, 3) }) catch _ {}
+    game.add_part(Slide { piece, direction, distance: rng.between(1, 3) }) catch _ {}
   }
 
   game

@@ -10,7 +10,7 @@ pub type CannotLoad =
   | unreadable
   | not_a_save
   | not_a_slide(line_number: Int)
-  | refused(line_number: Int, site: Site, slide: Slide, refusal: Refusal)
+  | refused(line_number: Int, site: Site, part: Slide, refusal: Refusal)
 
 // The older file holds something that this attempt doesn't.
 pub data WouldLoseWork {}
@@ -46,7 +46,7 @@ fn check_nothing_is_lost(game: Game, name: SaveName) {
 
   older = read_game(name) catch _ { fail WouldLoseWork {} }
   is_same_site = older.deal.level == game.deal.level and older.deal.number == game.deal.number
-  if not is_same_site or older.history != game.history.first_items(older.history.size) {
+  if not is_same_site or older.parts != game.parts.first_items(older.parts.size) {
     fail WouldLoseWork {}
   }
 }
@@ -77,19 +77,19 @@ fn path_of(name: TypedName) -> Path { "./{name}.cottage" }
 // Each part has its own line, so that undo takes back the same after a load.
 fn encode(game: Game) -> Text {
   var text = "cottage {game.deal.level.name} {game.deal.number}\n"
-  for slide in game.history { text.add("{command.spell(slide)}\n") }
+  for part in game.parts { text.add("{command.spell(part)}\n") }
   text
 }
 
-// Deals the site again and plays each slide through the rules, so nothing in the text is trusted.
+// Deals the site again and plays each part through the rules, so nothing in the text is trusted.
 fn decode(text: Str) -> Game {
   lines = text.lines()
   top = lines.find_where(line => not line.trim().is_empty()) else fail CannotLoad.not_a_save
   var game = Game.new(deal_named(lines[top]) else fail CannotLoad.not_a_save)
   for at in top + 1..lines.size {
     if lines[at].trim().is_empty() { continue }
-    slide = slide_on(lines[at]) else fail CannotLoad.not_a_slide(at + 1)
-    game.slide(slide) catch refusal { fail CannotLoad.refused(at + 1, game.site, slide, refusal) }
+    part = part_on(lines[at]) else fail CannotLoad.not_a_slide(at + 1)
+    game.add_part(part) catch refusal { fail CannotLoad.refused(at + 1, game.site, part, refusal) }
   }
 
   game
@@ -102,15 +102,15 @@ fn deal_named(line: Str) -> Deal? {
   Deal.new(command.parse_level(level), command.parse_number(number)) catch _ { none }
 }
 
-fn slide_on(line: Str) -> Slide? {
+fn part_on(line: Str) -> Slide? {
   typed = command.parse(line) catch _ { return none }
-  if typed is :slide(slide) { slide } else { none }
+  if typed is :slide(part) { part } else { none }
 }
 
 // The older attempt is on the same site, and each of its parts is in the same place in this one.
 spec fn begins_with(game: Game, older: Game) -> Bool {
   older.deal.level == game.deal.level
     and older.deal.number == game.deal.number
-    and older.history.size <= game.history.size
-    and every at, part in older.history { game.history[at] == part }
+    and older.parts.size <= game.parts.size
+    and every at, part in older.parts { game.parts[at] == part }
 }

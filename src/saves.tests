@@ -7,7 +7,7 @@ test "a save gives back exactly that game" (level: Level, number: SiteNumber) {
   game = random_game(level, number)
   loaded = decode(encode(game))
   expect loaded.deal.level == level and loaded.deal.number == number
-  expect loaded.site == game.site and loaded.history == game.history
+  expect loaded.site == game.site and loaded.parts == game.parts
   expect loaded.safe_count == game.safe_count and loaded.slide_count() == game.slide_count()
 }
 

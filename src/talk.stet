@@ -51,12 +51,12 @@ pub fn respond(edit game: Game, line: Str) -> Text? {
   claim command.parse(line) returns :restart | :replay(_) | :new(_, _) | :load(_)
     or keeps_bolted_pieces(old game.site.pieces, game.site.pieces)
 
-  // The slide that was read is the one that's judged and made.
-  claim if command.parse(line) returns :slide(slide) {
-    if is_legal(old game.site.lot, old game.site.pieces, slide) {
-      is_slide(old game.site, slide, game.site)
+  // The part that was read is the one that's judged and made.
+  claim if command.parse(line) returns :slide(part) {
+    if is_legal(old game.site.lot, old game.site.pieces, part) {
+      is_slide(old game.site, part, game.site)
         and game.slide_count()
-          == (old game).slide_count() + if carries_on(old game.history, slide) { 0 } else { 1 }
+          == (old game).slide_count() + if carries_on(old game.parts, part) { 0 } else { 1 }
     } else {
       identical(game, old game)
     }
@@ -74,8 +74,7 @@ pub fn respond(edit game: Game, line: Str) -> Text? {
   // A restart keeps just the slides that were asked for, or else changes nothing.
   claim if command.parse(line) returns :replay(asked) {
     if asked is some(count) and 0 <= count <= (old game).slide_count() {
-      are_first_slides(game.history, count, old game.history)
-        and identical(game.deal, old game.deal)
+      are_first_slides(game.parts, count, old game.parts) and identical(game.deal, old game.deal)
     } else {
       identical(game, old game)
     }
@@ -101,7 +100,7 @@ pub fn respond(edit game: Game, line: Str) -> Text? {
 
   wanted = command.parse(line) catch mistake { return mistake.message }
   match wanted {
-    :slide(slide) => play(edit game, slide)
+    :slide(part) => play(edit game, part)
     :hint => hint(game)
     :undo => undo(edit game)
     :slides => list_slides(game)
@@ -122,16 +121,16 @@ pub fn respond(edit game: Game, line: Str) -> Text? {
   }
 }
 
-fn play(edit game: Game, slide: Slide) -> Text {
-  game.slide(slide) catch refusal { return explain(game.site, slide, refusal) }
+fn play(edit game: Game, part: Slide) -> Text {
+  game.add_part(part) catch refusal { return explain(game.site, part, refusal) }
 
-  name = piece_name(game.site, slide.piece)
+  name = piece_name(game.site, part.piece)
   news = if game.site.is_finished() {
     verdict(game)
-  } else if game.site.pieces[slide.piece].is_bolted() {
+  } else if game.site.pieces[part.piece].is_bolted() {
     "You bolt down {name}.{outlook(game)}"
   } else {
-    "You slide {name} {slide.direction.name} {slide.distance}."
+    "You slide {name} {part.direction.name} {part.distance}."
   }
 
   "{view(game)}\n{news}"
@@ -178,8 +177,8 @@ fn load(edit game: Game, typed: TypedName) -> Text {
       :unreadable => return "Can't read \"{name}\"."
       :not_a_save => "it isn't a saved game."
       :not_a_slide(line_number) => "line {line_number} isn't a slide."
-      :refused(line_number, site, slide, refusal) =>
-        "line {line_number} is refused.\n{explain(site, slide, refusal)}"
+      :refused(line_number, site, part, refusal) =>
+        "line {line_number} is refused.\n{explain(site, part, refusal)}"
     }
 
     return "Can't load \"{name}\": {reason}"
@@ -222,9 +221,9 @@ fn hint(game: Game) -> Text {
   "{advice}\nType it in one go, since stopping on the way can bolt down {name}."
 }
 
-fn explain(site: Site, slide: Slide, refusal: Refusal) -> Text {
+fn explain(site: Site, part: Slide, refusal: Refusal) -> Text {
   reason = match refusal {
-    :no_such_piece => return "There's no piece {piece_letter(slide.piece)}."
+    :no_such_piece => return "There's no piece {piece_letter(part.piece)}."
     :bolted => "is bolted down for good"
     :leaves_lot => "would leave the lot"
     :hits_cottage => "would hit the cottage"
@@ -232,7 +231,7 @@ fn explain(site: Site, slide: Slide, refusal: Refusal) -> Text {
     :cuts_off_cottage => "would cut the cottage off from the street"
   }
 
-  "No: {piece_name(site, slide.piece)} {reason}."
+  "No: {piece_name(site, part.piece)} {reason}."
 }
 
 // Returns the lines to add to a reply if the site is finished, or can't be.

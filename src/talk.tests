@@ -129,7 +129,7 @@ test "a hint warns just if going a square at a time would bolt the piece too soo
     }
 
     expect reply.lines()[1..].join("\n") == warnings.join("\n")
-    game.slide(slide)
+    game.add_part(slide)
   }
 }
 
@@ -156,7 +156,7 @@ fn final_counts(game: Game) -> List<(Slide, Int)> {
         var next = copy game.site
         next.slide(slide) catch _ { break }
         rest = game.deal.survey.solve(next) else continue
-        counts.push((slide, joining.join(game.history + [slide]).size + rest.size))
+        counts.push((slide, joining.join(game.parts + [slide]).size + rest.size))
       }
     }
   }
@@ -165,7 +165,7 @@ fn final_counts(game: Game) -> List<(Slide, Int)> {
 }
 
 fn count_after_hints(take game: Game) -> Int {
-  while not game.site.is_finished() { game.slide(suggested(say(edit game, ["hint"]))) }
+  while not game.site.is_finished() { game.add_part(suggested(say(edit game, ["hint"]))) }
   game.slide_count()
 }
 
@@ -178,7 +178,7 @@ test "from anywhere, typing each hint finishes with the lowest count there is" (
     expect count_after_hints(game) == lowest
 
     // Where it's safe, this goes on by just one square, since random play seldom stops partway.
-    game.slide(
+    game.add_part(
       if game.site.bolts_if_cut_short(best) { best } else { Slide { ..best, distance: 1 } }
     )
   }
@@ -247,7 +247,7 @@ test "restart with a number gives the game as it was after that many slides" {
   _ = say(edit earlier, solution[..count])
   _ = say(edit game, solution)
   _ = say(edit game, ["restart {count}"])
-  expect game.site == earlier.site and game.history == earlier.history
+  expect game.site == earlier.site and game.parts == earlier.parts
   expect say(edit game, ["undo"]) == say(edit earlier, ["undo"])
 }
 
