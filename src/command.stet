@@ -17,7 +17,7 @@ pub type Command =
   | undo
   | slides
   | restart
-  | replay(count: Int?)  // This is "restart N". The count is none if N isn't a whole number.
+  | restart_keeping(kept: Int?)  // This is "restart N", with none if N isn't a whole number.
   | new(level: Level?, number: SiteNumber?)
   | save(name: SaveName, anyway: Bool)
   | load(TypedName)
@@ -40,8 +40,8 @@ pub fn parse(line: Str) -> Command {
     ["undo"] | ["u"] => :undo
     ["slides"] => :slides
     ["restart"] => :restart
-    ["restart", count] => :replay(count.parse_digits(10))
-    ["restart", ..] => :replay(none)
+    ["restart", kept] => :restart_keeping(kept.parse_digits(10))
+    ["restart", ..] => :restart_keeping(none)
     ["new"] => :new(none, none)
     ["new", word] if word.bytes[0].is_digit() => :new(none, parse_number(word))
     ["new", level] => :new(parse_level(level), none)

@@ -17,7 +17,7 @@ pub type Game {
   pub readonly site: Site,
   // These aren't joined into slides, since undo takes back one part at a time.
   pub readonly parts: List<Slide>,
-  count: Size,  // How many slides those parts make up.
+  pub readonly slide_count: Size,  // How many slides those parts make up.
   // The most of those slides that a restart can keep, and still leave the site finishable.
   pub readonly safe_count: Size,
 }
@@ -25,8 +25,8 @@ pub type Game {
   claim leads_to(@deal.start, @parts, @site)
   // So the deal's survey, which hints and "hopeless" come from, still applies to it.
   claim has_same_plan(@site, @deal.survey.surveyed)
-  claim @count == count_of(@parts)
-  claim is_last_hope(@deal.start, @parts, @safe_count)
+  claim @slide_count == count_of(@parts)
+  claim is_safe_count(@deal.start, @parts, @safe_count)
   claim every method except [restart] { keeps_bolted_pieces((old self).site.pieces, @site.pieces) }
   claim every method { identical(@deal, (old self).deal) }
 
@@ -34,16 +34,14 @@ pub type CannotUndo = no_slides | bolted
 
 pub fn Game.new(take deal: Deal) -> Game {
   claim identical(result.deal, old deal) and result.site == result.deal.start
-  claim result.slide_count() == 0
+  claim result.slide_count == 0
 
-  Game { site: deal.start, deal, parts: [], count: 0, safe_count: 0 }
+  Game { site: deal.start, deal, parts: [], slide_count: 0, safe_count: 0 }
 }
-
-pub fn Game.slide_count(self) -> Size { @count }
 
 // Returns the slides that count, each with its parts joined.
 pub fn Game.slides(self) -> List<Slide> {
-  claim result == joined(@parts) and result.size == @slide_count()
+  claim result == joined(@parts) and result.size == @slide_count
 
   // Typing them as they're listed would give this very site.
   claim leads_to(@deal.start, result, @site)
@@ -59,13 +57,14 @@ pub fn Game.add_part(edit self, part: Slide) {
   claim if fails { identical(self, old self) }
   claim @site.lot == old @site.lot
   claim if succeeds { @parts == old @parts + [part] }
-  claim @count == old @count + if succeeds and not carries_on(old @parts, part) { 1 } else { 0 }
+  claim @slide_count
+    == old @slide_count + if succeeds and not carries_on(old @parts, part) { 1 } else { 0 }
 
   spec before = @site
   proof is_safe_so_far(@deal.start, @parts, @safe_count, @site)
-  was_safe = @safe_count == @count
+  was_safe = @safe_count == @slide_count
   @site.slide(part)
-  if not joins_last(@parts, part) { @count += 1 }
+  if not joins_last(@parts, part) { @slide_count += 1 }
   @parts.push(part)
   proof site.only_bolts_end_hope(before, part, @site)
 
@@ -74,7 +73,7 @@ pub fn Game.add_part(edit self, part: Slide) {
 
   // A restart keeps whole slides, so it has to drop any parts that a fatal one has joined.
   if was_safe {
-    @safe_count = if is_fatal { @count - 1 } else { @count }
+    @safe_count = if is_fatal { @slide_count - 1 } else { @slide_count }
   }
 
   proof after_push(@deal.start, old @parts, before, part, @site, old @safe_count, @safe_count)
@@ -103,7 +102,7 @@ pub fn Game.undo(edit self) {
 
   claim if fails { identical(self, old self) }
   claim if succeeds and (old @parts).last() is some(last) {
-    @count == old @count - if carries_on(@parts, last) { 0 } else { 1 }
+    @slide_count == old @slide_count - if carries_on(@parts, last) { 0 } else { 1 }
   }
 
   last = @parts.last() else fail CannotUndo.no_slides
@@ -114,29 +113,29 @@ pub fn Game.undo(edit self) {
   }
 
   _ = @parts.pop()
-  if not joins_last(@parts, last) { @count -= 1 }
-  @safe_count = min(@safe_count, @count)
+  if not joins_last(@parts, last) { @slide_count -= 1 }
+  @safe_count = min(@safe_count, @slide_count)
   proof after_pop(@deal.start, old @parts, @site, old @site, old @safe_count)
 }
 
-// Gives up this attempt, and begins another on the same deal with the first `count` of its slides.
-pub fn Game.restart(edit self, count: Size = 0) {
-  require count <= @slide_count()
-  claim are_first_slides(@parts, count, old @parts)
+// Gives up this attempt, and begins another on the same deal with the first `kept` of its slides.
+pub fn Game.restart(edit self, kept: Size = 0) {
+  require kept <= @slide_count
+  claim are_first_slides(@parts, kept, old @parts)
   claim never panics
-  claim if count == 0 { @site == @deal.start }
+  claim if kept == 0 { @site == @deal.start }
 
   // The restart that the warning names can be finished, and no later one can.
-  claim is_hopeless(@site) == (count > old @safe_count)
+  claim is_hopeless(@site) == (kept > old @safe_count)
 
   parts = replace(edit @parts, [])
   @site = @deal.start
-  @count = 0
+  @slide_count = 0
   @safe_count = 0
   for at, part in parts {
-    invariant @parts == parts[..at] and @count <= count
+    invariant @parts == parts[..at] and @slide_count <= kept
 
-    if @count == count and not joins_last(@parts, part) { break }
+    if @slide_count == kept and not joins_last(@parts, part) { break }
     proof site.stops_at(@deal.start, old @parts, at, @site, old @site)
     @add_part(part) catch _ { panic("a part that was allowed is allowed again") }
   }
@@ -227,24 +226,25 @@ proof fn joining_costs_least(parts: [Slide], site: Site, slides: [Slide]) {
   }
 }
 
-// The site can be finished all through the first `count` slides, and at the end of no later one.
-spec fn is_last_hope(start: Site, parts: [Slide], count: Int) -> Bool {
-  0 <= count <= count_of(parts) and every kept in 0..parts.size + 1 {
+// The site can be finished all through the first `safe_count` slides, and at the end of no later
+// one.
+spec fn is_safe_count(start: Site, parts: [Slide], safe_count: Int) -> Bool {
+  0 <= safe_count <= count_of(parts) and every at in 0..parts.size + 1 {
     every reached: Site {
-      if leads_to(start, parts[..kept], reached) {
-        if count_of(parts[..kept]) <= count {
+      if leads_to(start, parts[..at], reached) {
+        if count_of(parts[..at]) <= safe_count {
           not is_hopeless(reached)
         } else {
-          is_hopeless(reached) or not is_whole(parts, kept)
+          is_hopeless(reached) or not is_whole(parts, at)
         }
       }
     }
   }
 }
 
-proof fn is_safe_so_far(start: Site, parts: [Slide], count: Int, now: Site) {
-  require is_last_hope(start, parts, count), leads_to(start, parts, now)
-  claim is_hopeless(now) == (count < count_of(parts))
+proof fn is_safe_so_far(start: Site, parts: [Slide], safe_count: Int, now: Site) {
+  require is_safe_count(start, parts, safe_count), leads_to(start, parts, now)
+  claim is_hopeless(now) == (safe_count < count_of(parts))
 }
 
 proof fn after_push(
@@ -253,69 +253,69 @@ proof fn after_push(
   before: Site,
   part: Slide,
   after: Site,
-  count: Int,
-  next: Int,
+  safe_count: Int,
+  new_safe_count: Int,
 ) {
   spec longer = parts + [part]
 
-  require is_last_hope(start, parts, count)
+  require is_safe_count(start, parts, safe_count)
   require leads_to(start, parts, before), is_slide(before, part, after)
-  require next
+  require new_safe_count
     == if is_hopeless(before) {
-      count
+      safe_count
     } else {
       count_of(longer) - if is_hopeless(after) { 1 } else { 0 }
     }
 
-  claim is_last_hope(start, longer, next)
+  claim is_safe_count(start, longer, new_safe_count)
 
-  is_safe_so_far(start, parts, count, before)
+  is_safe_so_far(start, parts, safe_count, before)
   site.only_bolts_end_hope(before, part, after)
-  prove every kept in 0..longer.size + 1 {
+  prove every at in 0..longer.size + 1 {
     every reached: Site {
-      if leads_to(start, longer[..kept], reached) {
-        if count_of(longer[..kept]) <= next {
+      if leads_to(start, longer[..at], reached) {
+        if count_of(longer[..at]) <= new_safe_count {
           not is_hopeless(reached)
         } else {
-          is_hopeless(reached) or not is_whole(longer, kept)
+          is_hopeless(reached) or not is_whole(longer, at)
         }
       }
     }
   } by {
-    if kept == longer.size {
+    if at == longer.size {
       site.has_one_end(start, longer, after, reached)
     } else {
-      joining.count_grows(parts, kept)
+      joining.count_grows(parts, at)
     }
   }
 }
 
-proof fn after_pop(start: Site, parts: [Slide], before: Site, now: Site, count: Int) {
+proof fn after_pop(start: Site, parts: [Slide], before: Site, now: Site, safe_count: Int) {
   require parts.size > 0
 
   spec shorter = parts[..parts.size - 1]
   spec last = parts[parts.size - 1]
-  spec next = min(count, count_of(shorter))
+  spec new_safe_count = min(safe_count, count_of(shorter))
 
-  require is_last_hope(start, parts, count), leads_to(start, shorter, before)
+  require is_safe_count(start, parts, safe_count), leads_to(start, shorter, before)
   require is_slide(before, last, now), not now.pieces[last.piece].is_bolted()
 
-  claim is_last_hope(start, shorter, next)
+  claim is_safe_count(start, shorter, new_safe_count)
 
   site.only_bolts_end_hope(before, last, now)
-  prove every kept in 0..shorter.size + 1 {
+  prove every at in 0..shorter.size + 1 {
     every reached: Site {
-      if leads_to(start, shorter[..kept], reached) {
-        if count_of(shorter[..kept]) <= next {
+      if leads_to(start, shorter[..at], reached) {
+        if count_of(shorter[..at]) <= new_safe_count {
           not is_hopeless(reached)
         } else {
-          is_hopeless(reached) or not is_whole(shorter, kept)
+          is_hopeless(reached) or not is_whole(shorter, at)
         }
       }
     }
   } by {
-    joining.count_grows(shorter, kept)
-    if kept == shorter.size { site.has_one_end(start, shorter, before, reached) }
+    joining.count_grows(shorter, at)
+    if at == shorter.size { site.has_one_end(start, shorter, before, reached) }
   }
 }
 
@@ -323,7 +323,7 @@ proof fn after_pop(start: Site, parts: [Slide], before: Site, now: Site, count: 
 
 // Nobody finishes in fewer slides than par.
 pub proof fn par_is_never_beaten(game: Game) {
-  claim if game.site.is_finished() { game.slide_count() >= game.deal.par() }
+  claim if game.site.is_finished() { game.slide_count >= game.deal.par() }
 
   joining.joined_leads_there_too(game.deal.start, game.parts, game.site)
 }
@@ -331,7 +331,7 @@ pub proof fn par_is_never_beaten(game: Game) {
 // The same route gets the same count, however the player splits its slides.
 pub proof fn splitting_is_free(game: Game, other: Game) {
   require route(game.parts) == route(other.parts)
-  claim game.slide_count() == other.slide_count()
+  claim game.slide_count == other.slide_count
 
   joining.counts_like_its_route(game.parts)
   joining.counts_like_its_route(other.parts)
@@ -347,7 +347,7 @@ pub proof fn parts_decide_the_site(game: Game, other: Game) {
 
 // A site isn't hopeless as it's dealt, so a restart always helps.
 pub proof fn start_is_never_hopeless(game: Game) {
-  claim if game.slide_count() == 0 { not is_hopeless(game.site) }
+  claim if game.slide_count == 0 { not is_hopeless(game.site) }
 }
 
 // Following the hints never meets a refusal, a dead end or a circle.

@@ -32,12 +32,12 @@ test "a restart can be finished just if it keeps no more than the safe count" (
   number: SiteNumber,
 ) {
   game = random_game(level, number)
-  expect game.safe_count <= game.slide_count()
+  expect game.safe_count <= game.slide_count
   var again = copy game
-  for count in reverse 0..=game.slide_count() {
-    again.restart(count)
-    expect again.slides() == game.slides()[..count]
-    expect (again.solve() is not none) == (count <= game.safe_count)
+  for kept in reverse 0..=game.slide_count {
+    again.restart(kept)
+    expect again.slides() == game.slides()[..kept]
+    expect (again.solve() is not none) == (kept <= game.safe_count)
   }
 }
 
@@ -46,7 +46,7 @@ test "the same route gets the same slides and count, however it's split" (
   number: SiteNumber,
 ) {
   game = random_game(level, number)
-  expect game.slides().size == game.slide_count()
+  expect game.slides().size == game.slide_count
 
   var whole = Game.new(game.deal), split = Game.new(game.deal)
   for slide in game.slides() {
@@ -56,7 +56,7 @@ test "the same route gets the same slides and count, however it's split" (
 
   for other in [whole, split] {
     expect other.site == game.site and other.slides() == game.slides()
-    expect other.slide_count() == game.slide_count() and other.safe_count == game.safe_count
+    expect other.slide_count == game.slide_count and other.safe_count == game.safe_count
   }
 }
 

@@ -62,20 +62,20 @@ pub spec fn route(parts: [Slide]) -> [Slide] {
   route(parts[..parts.size - 1]) + steps_of(last, last.distance)
 }
 
-spec fn steps_of(slide: Slide, count: Int) -> [Slide] {
-  if count <= 0 {
+spec fn steps_of(slide: Slide, distance: Int) -> [Slide] {
+  if distance <= 0 {
     []
   } else {
-    steps_of(slide, count - 1) + [Slide { ..slide, distance: 1 }]
+    steps_of(slide, distance - 1) + [Slide { ..slide, distance: 1 }]
   }
 }
 
-// Stopping after so many parts doesn't cut a slide in two.
-pub spec fn is_whole(parts: [Slide], kept: Int) -> Bool {
-  kept == parts.size or (0 <= kept < parts.size and not carries_on(parts[..kept], parts[kept]))
+// Stopping after the first `at` parts doesn't cut a slide in two.
+pub spec fn is_whole(parts: [Slide], at: Int) -> Bool {
+  at == parts.size or (0 <= at < parts.size and not carries_on(parts[..at], parts[at]))
 }
 
-// `kept` has every part of the first `count` slides, and no others.
-pub spec fn are_first_slides(kept: [Slide], count: Int, parts: [Slide]) -> Bool {
-  is_whole(parts, kept.size) and kept == parts[..kept.size] and count_of(kept) == count
+// `first` has every part of the first `kept` slides, and no others.
+pub spec fn are_first_slides(first: [Slide], kept: Int, parts: [Slide]) -> Bool {
+  is_whole(parts, first.size) and first == parts[..first.size] and count_of(first) == kept
 }

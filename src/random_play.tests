@@ -9,7 +9,7 @@ import ./site { Slide }
 pub fn random_game(level: Level, number: SiteNumber) -> Game {
   var game = Game.new(Deal.new(level, number)), rng = random.new(number)
   for _ in 0..rng.below(1_000) {
-    if rng.chance(0.003) { game.restart(rng.between(0, game.slide_count())) }
+    if rng.chance(0.003) { game.restart(rng.between(0, game.slide_count)) }
     if rng.chance(0.02) {
       game.undo() catch _ {}
     }

@@ -8,13 +8,13 @@ test "a save gives back exactly that game" (level: Level, number: SiteNumber) {
   loaded = decode(encode(game))
   expect loaded.deal.level == level and loaded.deal.number == number
   expect loaded.site == game.site and loaded.parts == game.parts
-  expect loaded.safe_count == game.safe_count and loaded.slide_count() == game.slide_count()
+  expect loaded.safe_count == game.safe_count and loaded.slide_count == game.slide_count
 }
 
 test "a joined slide is saved in its parts, so undo takes back one of them after a load" {
   text = "cottage easy 1\nd up 2\nd down 1\nd down 1\n"
   var game = decode(text)
-  expect game.slide_count() == 2 and encode(game) == text
+  expect game.slide_count == 2 and encode(game) == text
   game.undo()
   expect game.slides().map(slide => command.spell(slide)) == ["d up 2", "d down 1"]
 }

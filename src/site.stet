@@ -318,8 +318,8 @@ pub spec fn is_hopeless(site: Site) -> Bool {
   every sequence: Sequence { not is_solution(site, sequence.slides) }
 }
 
-pub spec fn takes_at_least(site: Site, count: Int) -> Bool {
+pub spec fn takes_at_least(site: Site, size: Int) -> Bool {
   every slides: List<Slide> {
-    if is_solution(site, slides) { slides.size >= count }
+    if is_solution(site, slides) { slides.size >= size }
   }
 }

@@ -48,15 +48,15 @@ pub fn welcome(game: Game) -> Text {
 // Returns the reply to a line, or none if the player has quit.
 pub fn respond(edit game: Game, line: Str) -> Text? {
   // Whatever the player types, a bolted piece stays put, unless they ask for a fresh start.
-  claim command.parse(line) returns :restart | :replay(_) | :new(_, _) | :load(_)
+  claim command.parse(line) returns :restart | :restart_keeping(_) | :new(_, _) | :load(_)
     or keeps_bolted_pieces(old game.site.pieces, game.site.pieces)
 
   // The part that was read is the one that's judged and made.
   claim if command.parse(line) returns :slide(part) {
     if is_legal(old game.site.lot, old game.site.pieces, part) {
       is_slide(old game.site, part, game.site)
-        and game.slide_count()
-          == (old game).slide_count() + if carries_on(old game.parts, part) { 0 } else { 1 }
+        and game.slide_count
+          == (old game).slide_count + if carries_on(old game.parts, part) { 0 } else { 1 }
     } else {
       identical(game, old game)
     }
@@ -66,15 +66,15 @@ pub fn respond(edit game: Game, line: Str) -> Text? {
   claim command.parse(line) returns :slide(_)
       | :undo
       | :restart
-      | :replay(_)
+      | :restart_keeping(_)
       | :new(_, _)
       | :load(_)
     or identical(game, old game)
 
   // A restart keeps just the slides that were asked for, or else changes nothing.
-  claim if command.parse(line) returns :replay(asked) {
-    if asked is some(count) and 0 <= count <= (old game).slide_count() {
-      are_first_slides(game.parts, count, old game.parts) and identical(game.deal, old game.deal)
+  claim if command.parse(line) returns :restart_keeping(asked) {
+    if asked is some(kept) and 0 <= kept <= (old game).slide_count {
+      are_first_slides(game.parts, kept, old game.parts) and identical(game.deal, old game.deal)
     } else {
       identical(game, old game)
     }
@@ -108,7 +108,7 @@ pub fn respond(edit game: Game, line: Str) -> Text? {
       game.restart()
       view(game)
     }
-    :replay(count) => replay(edit game, count)
+    :restart_keeping(asked) => restart_keeping(edit game, asked)
     :new(level, number) => {
       game = Game.new(Deal.new(level else game.deal.level, number else random_number()))
       view(game)
@@ -147,12 +147,12 @@ fn undo(edit game: Game) -> Text {
   "{view(game)}\nYou take back a slide."
 }
 
-fn replay(edit game: Game, wanted: Int?) -> Text {
-  if wanted is some(count) and 0 <= count <= game.slide_count() {
-    game.restart(count)
-    "{view(game)}\nYou begin again and replay {count_slides(count)}.{outlook(game)}"
+fn restart_keeping(edit game: Game, asked: Int?) -> Text {
+  if asked is some(kept) and 0 <= kept <= game.slide_count {
+    game.restart(kept)
+    "{view(game)}\nYou begin again and replay {slides_text(kept)}.{outlook(game)}"
   } else {
-    "Say how many slides to keep, from 0 to {game.slide_count()}."
+    "Say how many slides to keep, from 0 to {game.slide_count}."
   }
 }
 
@@ -167,7 +167,7 @@ fn save(game: Game, name: SaveName, anyway: Bool) -> Text {
     }
   }
 
-  "Saved {count_slides(game.slide_count())} as \"{name}\"."
+  "Saved {slides_text(game.slide_count)} as \"{name}\"."
 }
 
 fn load(edit game: Game, typed: TypedName) -> Text {
@@ -184,7 +184,7 @@ fn load(edit game: Game, typed: TypedName) -> Text {
     return "Can't load \"{name}\": {reason}"
   }
 
-  "{view(game)}\nYou load \"{name}\", with {count_slides(game.slide_count())}.{outlook(game)}"
+  "{view(game)}\nYou load \"{name}\", with {slides_text(game.slide_count)}.{outlook(game)}"
 }
 
 fn list_slides(game: Game) -> Text {
@@ -193,7 +193,7 @@ fn list_slides(game: Game) -> Text {
 }
 
 fn slide_lines(game: Game) -> List<Text> {
-  claim result.size == game.slide_count()
+  claim result.size == game.slide_count
 
   slides = game.slides()
   var lines = List<Text>()
@@ -214,7 +214,7 @@ fn bolted_at(site: Site, slides: [Slide], at: Size) -> Bool {
 fn hint(game: Game) -> Text {
   slides = game.solve() else return warning(game)
   next = slides.first() else return "Every piece is bolted down."
-  advice = "Try \"{command.spell(next)}\". You can finish in {count_slides(slides.size)}."
+  advice = "Try \"{command.spell(next)}\". You can finish in {slides_text(slides.size)}."
   if not game.site.bolts_if_cut_short(next) { return advice }
 
   name = piece_name(game.site, next.piece)
@@ -248,7 +248,7 @@ fn warning(game: Game) -> Text {
 }
 
 fn verdict(game: Game) -> Text {
-  extra = game.slide_count() - game.deal.par()
+  extra = game.slide_count - game.deal.par()
   score = if extra == 0 {
     "That's par, and it can't be done in fewer."
   } else {
@@ -256,7 +256,7 @@ fn verdict(game: Game) -> Text {
   }
 
   """
-    The tower goes up, and the cottage stays put! You took {game.slide_count()} slides.
+    The tower goes up, and the cottage stays put! You took {game.slide_count} slides.
     {score} Type "new" for another site.
     """
 }
@@ -266,7 +266,7 @@ fn view(game: Game) -> Text {
   bolted = pieces.count(piece => piece.is_bolted())
   status = [
     "Site {game.deal.number} ({game.deal.level.name})",
-    "Slides: {game.slide_count()}",
+    "Slides: {game.slide_count}",
     "Par: {game.deal.par()}",
     "Bolted: {bolted} of {pieces.size}",
   ]
@@ -274,8 +274,8 @@ fn view(game: Game) -> Text {
 }
 
 // Unlike with_noun, this adds no commas, so the number matches the status line and can be typed.
-fn count_slides(count: Int) -> Text {
-  if count == 1 { "1 slide" } else { "{count} slides" }
+fn slides_text(number: Int) -> Text {
+  if number == 1 { "1 slide" } else { "{number} slides" }
 }
 
 fn piece_name(site: Site, index: Size) -> Text {

@@ -82,7 +82,7 @@ test "a finished site is scored against par" {
 test "a hint names the next slide, and doesn't make it" {
   var game = first_site()
   expect say(edit game, ["hint"]) == `Try "a down 1". You can finish in 10 slides.`
-  expect game.slide_count() == 0
+  expect game.slide_count == 0
   _ = say(edit game, solution)
   expect say(edit game, ["hint"]) == "Every piece is bolted down."
 }
@@ -94,7 +94,7 @@ test "typing each hint finishes a site at par" (level: Level, number: SiteNumber
     _ = say(edit game, [suggestion])
   }
 
-  expect game.site.is_finished() and game.slide_count() == game.deal.par()
+  expect game.site.is_finished() and game.slide_count == game.deal.par()
 }
 
 // Returns a game that's been played at random, but can still be finished.
@@ -166,7 +166,7 @@ fn final_counts(game: Game) -> List<(Slide, Int)> {
 
 fn count_after_hints(take game: Game) -> Int {
   while not game.site.is_finished() { game.add_part(suggested(say(edit game, ["hint"]))) }
-  game.slide_count()
+  game.slide_count
 }
 
 test "from anywhere, typing each hint finishes with the lowest count there is" (
@@ -242,16 +242,16 @@ test "restart begins the same site again" {
 }
 
 test "restart with a number gives the game as it was after that many slides" {
-  count = each(0..=10)
+  kept = each(0..=10)
   var game = first_site(), earlier = first_site()
-  _ = say(edit earlier, solution[..count])
+  _ = say(edit earlier, solution[..kept])
   _ = say(edit game, solution)
-  _ = say(edit game, ["restart {count}"])
+  _ = say(edit game, ["restart {kept}"])
   expect game.site == earlier.site and game.parts == earlier.parts
   expect say(edit game, ["undo"]) == say(edit earlier, ["undo"])
 }
 
-test "a replay that finishes the site is scored again" {
+test "a restart that finishes the site is scored again" {
   var game = first_site()
   expect say(edit game, solution).cut_text("Bolted: 4 of 4\n").1 is some(score)
     and say(edit game, ["restart 10"]).ends_with("You begin again and replay 10 slides.\n{score}")
@@ -260,8 +260,8 @@ test "a replay that finishes the site is scored again" {
 test "restart with anything but a number up to the count changes nothing" {
   var game = first_site()
   before = say(edit game, ["ad", "bd", "look"])
-  count = each("3", "-1", "-0", "+1", "1.0", "x", "1 1", "99999999999999999999")
-  expect say(edit game, ["restart {count}"]) == "Say how many slides to keep, from 0 to 2."
+  kept = each("3", "-1", "-0", "+1", "1.0", "x", "1 1", "99999999999999999999")
+  expect say(edit game, ["restart {kept}"]) == "Say how many slides to keep, from 0 to 2."
   expect say(edit game, ["look"]) == before
 }
 

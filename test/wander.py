@@ -117,13 +117,13 @@ class Player:
         self.history, self.safe_count = [], None
         self.send("restart", self.start)
 
-    def replay(self, count):
-        expected = self.history[count][0].before if count < len(self.history) else pieces(self.site)
-        del self.history[count:]
-        if self.safe_count is not None and count <= self.safe_count:
+    def restart_keeping(self, kept):
+        expected = self.history[kept][0].before if kept < len(self.history) else pieces(self.site)
+        del self.history[kept:]
+        if self.safe_count is not None and kept <= self.safe_count:
             self.safe_count = None
             seen["rescued"] += 1
-        reply = self.send(f"restart {count}", expected)
+        reply = self.send(f"restart {kept}", expected)
         self.check_news(reply, f"You begin again and replay {self.count()}.\n")
 
     def save_and_load(self):
@@ -146,7 +146,7 @@ class Player:
         return "1 slide" if len(self.history) == 1 else f"{len(self.history)} slides"
 
     def check_news(self, reply, usual):
-        """Checks the end of the reply to a replay or a load, and the slides that then count."""
+        """Checks the end of the reply to "restart N" or a load, and the slides that then count."""
         assert reply == (usual if self.safe_count is None else self.warning()), reply
         lines = [f"{n}. {listed(parts)}\n" for n, parts in enumerate(self.history, 1)]
         lines = lines or ["No slides yet.\n"]
@@ -191,7 +191,7 @@ def wander(level, number):
         if player.is_finished():
             continue
         if roll < 0.02:
-            player.replay(keeper.randint(0, len(player.history)))
+            player.restart_keeping(keeper.randint(0, len(player.history)))
         elif roll < 0.05:
             player.save_and_load()
 

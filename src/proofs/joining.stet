@@ -2,13 +2,13 @@
 part of joining
 
 // The count never falls as parts are added, and it rises with one that begins a slide.
-pub proof fn count_grows(parts: [Slide], kept: Int) {
-  require 0 <= kept <= parts.size
-  claim count_of(parts[..kept]) <= count_of(parts)
-  claim if kept < parts.size and is_whole(parts, kept) { count_of(parts[..kept]) < count_of(parts) }
+pub proof fn count_grows(parts: [Slide], at: Int) {
+  require 0 <= at <= parts.size
+  claim count_of(parts[..at]) <= count_of(parts)
+  claim if at < parts.size and is_whole(parts, at) { count_of(parts[..at]) < count_of(parts) }
   decreases parts.size
 
-  if kept < parts.size { count_grows(parts[..parts.size - 1], kept) }
+  if at < parts.size { count_grows(parts[..parts.size - 1], at) }
 }
 
 // Where two lists of parts meet, at most one slide is saved.
@@ -34,16 +34,16 @@ pub proof fn counts_like_its_route(parts: [Slide]) {
   }
 }
 
-proof fn steps_count_once(earlier: [Slide], slide: Slide, count: Int) {
-  require count >= 1
+proof fn steps_count_once(earlier: [Slide], slide: Slide, distance: Int) {
+  require distance >= 1
 
-  spec longer = earlier + steps_of(slide, count)
+  spec longer = earlier + steps_of(slide, distance)
   claim count_of(longer) == count_of(earlier) + if carries_on(earlier, slide) { 0 } else { 1 }
   claim longer.last() == Slide { ..slide, distance: 1 }
 
-  decreases count
+  decreases distance
 
-  if count > 1 { steps_count_once(earlier, slide, count - 1) }
+  if distance > 1 { steps_count_once(earlier, slide, distance - 1) }
 }
 
 pub proof fn joined_solves_it_too(start: Site, parts: [Slide]) {
