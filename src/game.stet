@@ -39,6 +39,14 @@ pub fn Game.new(take deal: Deal) -> Game {
   Game { site: deal.start, deal, parts: [], slide_count: 0, safe_count: 0 }
 }
 
+// The safe count already records this, so there's no need to search or to work out a hint.
+pub fn Game.is_hopeless(self) -> Bool {
+  claim result == is_hopeless(@site)
+
+  proof is_safe_so_far(@deal.start, @parts, @safe_count, @site)
+  @safe_count < @slide_count
+}
+
 // Returns the slides that count, each with its parts joined.
 pub fn Game.slides(self) -> List<Slide> {
   claim result == joined(@parts) and result.size == @slide_count
@@ -61,8 +69,7 @@ pub fn Game.add_part(edit self, part: Slide) {
     == old @slide_count + if succeeds and not carries_on(old @parts, part) { 1 } else { 0 }
 
   spec before = @site
-  proof is_safe_so_far(@deal.start, @parts, @safe_count, @site)
-  was_safe = @safe_count == @slide_count
+  was_hopeless = @is_hopeless()
   @site.slide(part)
   if not joins_last(@parts, part) { @slide_count += 1 }
   @parts.push(part)
@@ -72,7 +79,7 @@ pub fn Game.add_part(edit self, part: Slide) {
   is_fatal = @site.pieces[part.piece].is_bolted() and @deal.survey.solve(@site) is none
 
   // A restart keeps whole slides, so it has to drop any parts that a fatal one has joined.
-  if was_safe {
+  if not was_hopeless {
     @safe_count = if is_fatal { @slide_count - 1 } else { @slide_count }
   }
 

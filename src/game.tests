@@ -38,6 +38,7 @@ test "a restart can be finished just if it keeps no more than the safe count" (
     again.restart(kept)
     expect again.slides() == game.slides()[..kept]
     expect (again.solve() is not none) == (kept <= game.safe_count)
+    expect again.is_hopeless() == (kept > game.safe_count)
   }
 }
 

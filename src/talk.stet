@@ -237,7 +237,7 @@ fn explain(site: Site, part: Slide, refusal: Refusal) -> Text {
 // Returns the lines to add to a reply if the site is finished, or can't be.
 fn outlook(game: Game) -> Text {
   if game.site.is_finished() { return "\n{verdict(game)}" }
-  if game.solve() is none { "\n{warning(game)}" } else { "" }
+  if game.is_hopeless() { "\n{warning(game)}" } else { "" }
 }
 
 fn warning(game: Game) -> Text {
