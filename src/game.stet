@@ -3,13 +3,11 @@
 // Each move that the player types is a part. A slide is what counts: one part, or several in a row
 // that move the same piece the same way. The rules judge a part as they would a slide, so both have
 // the type Slide.
-import ./deal { Deal, finishes }
-import ./joining {
-  are_first_slides, carries_on, count_of, is_whole, join, joined, joins_last, route,
-}
+import ./deal { Deal }
+import ./joining { are_first_slides, carries_on, count_of, is_whole, join, joined, joins_last }
 import ./site {
-  Site, Slide, has_same_plan, is_hopeless, is_legal, is_outcome, is_slide, is_solution,
-  keeps_bolted_pieces, leads_to, takes_at_least,
+  Site, Slide, has_same_plan, is_hopeless, is_legal, is_outcome, is_slide, keeps_bolted_pieces,
+  leads_to,
 }
 
 pub type Game {
@@ -148,91 +146,6 @@ pub fn Game.restart(edit self, kept: Size = 0) {
   }
 }
 
-// Returns a shortest sequence that finishes the site from here, or none if it's hopeless. It
-// prefers one whose first slide joins the last, since that slide is free.
-pub fn Game.solve(self) -> List<Slide>? {
-  claim never panics
-  claim if result is some(slides) {
-    is_solution(@site, slides) and takes_at_least(@site, slides.size)
-  }
-
-  claim if result is some(slides) { ends_with_lowest_count(@parts, @site, slides) }
-  claim if result is some(slides) { joins_if_it_can(@parts, @site, slides) }
-  claim (result is none) == is_hopeless(@site)
-
-  shortest = try @deal.survey.solve(@site)
-  slides = @solve_by_joining(shortest.size) else shortest
-  if not finishes(@site, slides) { panic("the search and the rules disagree") }
-  proof joining_costs_least(@parts, @site, slides)
-  slides
-}
-
-// Returns a solution of this size whose first slide joins the last, and is as short as it can be.
-fn Game.solve_by_joining(self, size: Size) -> List<Slide>? {
-  proved require takes_at_least(@site, size)
-  claim never panics
-  claim if result is some(slides) { is_joining_solution(@parts, @site, slides, size) }
-  claim every other: List<Slide> {
-    if is_joining_solution(@parts, @site, other, size) {
-      result is some(slides) and slides[0].distance <= other[0].distance
-    }
-  }
-
-  last = try @parts.last()
-  proof site.fits_the_lot(@site)
-  for distance in 1..max(@site.lot.width, @site.lot.depth) {
-    invariant every other: List<Slide> {
-      if is_joining_solution(@parts, @site, other, size) { other[0].distance >= distance }
-    }
-
-    first = Slide { ..last, distance }
-    var next = copy @site
-    proof site.goes_on(@site, next)  // No solution begins with a slide that's refused.
-    next.slide(first) catch _ { continue }
-    proof site.goes_on(@site, next)  // The rest of one that begins this way is a solution too.
-    rest = @deal.survey.solve(next) else continue
-    proof site.goes_back(@site, first, next, rest)
-    if rest.size < size { return [first] + rest }
-  }
-
-  none
-}
-
-// After these parts, no other way of finishing the site ends with a lower count.
-spec fn ends_with_lowest_count(parts: [Slide], site: Site, slides: [Slide]) -> Bool {
-  every other: List<Slide> {
-    if is_solution(site, other) { count_of(parts + slides) <= count_of(parts + other) }
-  }
-}
-
-spec fn is_joining_solution(parts: [Slide], site: Site, slides: [Slide], size: Int) -> Bool {
-  is_solution(site, slides) and slides.size == size and size > 0 and carries_on(parts, slides[0])
-}
-
-// If a solution of this size can begin by joining the last part, this one does, and goes no
-// further.
-spec fn joins_if_it_can(parts: [Slide], site: Site, slides: [Slide]) -> Bool {
-  every other: List<Slide> {
-    if is_joining_solution(parts, site, other, slides.size) {
-      carries_on(parts, slides[0]) and slides[0].distance <= other[0].distance
-    }
-  }
-}
-
-// Only a solution's first slide can be free, so no longer one costs less.
-proof fn joining_costs_least(parts: [Slide], site: Site, slides: [Slide]) {
-  require takes_at_least(site, slides.size), joins_if_it_can(parts, site, slides)
-  claim ends_with_lowest_count(parts, site, slides)
-
-  joining.counts_add_up(parts, slides)
-  prove every other: List<Slide> {
-    if is_solution(site, other) { count_of(parts + slides) <= count_of(parts + other) }
-  } by {
-    joining.counts_add_up(parts, other)
-    joining.joined_solves_it_too(site, other)
-  }
-}
-
 // The site can be finished all through the first `safe_count` slides, and at the end of no later
 // one.
 spec fn is_safe_count(start: Site, parts: [Slide], safe_count: Int) -> Bool {
@@ -323,69 +236,5 @@ proof fn after_pop(start: Site, parts: [Slide], before: Site, now: Site, safe_co
   } by {
     joining.count_grows(shorter, at)
     if at == shorter.size { site.has_one_end(start, shorter, before, reached) }
-  }
-}
-
-// The rest of this file says what would let the player down, and that it never happens.
-
-// Nobody finishes in fewer slides than par.
-pub proof fn par_is_never_beaten(game: Game) {
-  claim if game.site.is_finished() { game.slide_count >= game.deal.par() }
-
-  joining.joined_leads_there_too(game.deal.start, game.parts, game.site)
-}
-
-// The same route gets the same count, however the player splits its slides.
-pub proof fn splitting_is_free(game: Game, other: Game) {
-  require route(game.parts) == route(other.parts)
-  claim game.slide_count == other.slide_count
-
-  joining.counts_like_its_route(game.parts)
-  joining.counts_like_its_route(other.parts)
-}
-
-// A save only needs the deal and the parts, since they decide where every piece stands.
-pub proof fn parts_decide_the_site(game: Game, other: Game) {
-  require other.deal.start == game.deal.start, other.parts == game.parts
-  claim other.site == game.site
-
-  site.has_one_end(game.deal.start, game.parts, game.site, other.site)
-}
-
-// A site isn't hopeless as it's dealt, so a restart always helps.
-pub proof fn start_is_never_hopeless(game: Game) {
-  claim if game.slide_count == 0 { not is_hopeless(game.site) }
-}
-
-// Following the hints never meets a refusal, a dead end or a circle.
-pub proof fn hints_lead_on(game: Game, next: Game) {
-  claim if game.solve() returns some(slides) and slides.first() is some(hint) {
-    is_legal(game.site.lot, game.site.pieces, hint)
-      and if is_slide(game.site, hint, next.site) and next.solve() returns answer {
-        answer is some(rest) and rest.size < slides.size
-      }
-  }
-
-  // They only run out when the site is finished.
-  claim if game.solve() returns some(slides) { slides.is_empty() == game.site.is_finished() }
-
-  site.goes_on(game.site, next.site)
-}
-
-// Typing a hint never raises the count that the hints end with, so they do end with the lowest.
-pub proof fn hints_keep_their_count(game: Game, next: Game) {
-  claim if game.solve() returns some(slides)
-      and slides.first() is some(hint)
-      and is_slide(game.site, hint, next.site)
-      and next.parts == game.parts + [hint]
-      and next.solve() returns some(rest) {
-    count_of(next.parts + rest) <= count_of(game.parts + slides)
-  }
-
-  site.goes_on(game.site, next.site)
-  prove every slides: List<Slide> {
-    if slides.size > 0 and next.parts == game.parts + [slides[0]] {
-      next.parts + slides[1..] == game.parts + slides
-    }
   }
 }

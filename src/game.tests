@@ -1,5 +1,6 @@
 import random
 import ./deal { Level, SiteNumber }
+import ./hints
 import ./lot { Direction }
 import ./random_play { random_game }
 
@@ -37,7 +38,7 @@ test "a restart can be finished just if it keeps no more than the safe count" (
   for kept in reverse 0..=game.slide_count {
     again.restart(kept)
     expect again.slides() == game.slides()[..kept]
-    expect (again.solve() is not none) == (kept <= game.safe_count)
+    expect (hints.best_solution(again) is not none) == (kept <= game.safe_count)
     expect again.is_hopeless() == (kept > game.safe_count)
   }
 }

@@ -4,6 +4,7 @@ import ./command { SaveName, TypedName }
 import ./deal { Deal, random_number }
 import ./drawing { draw, piece_letter }
 import ./game { Game }
+import ./hints
 import ./joining { are_first_slides, carries_on }
 import ./saves
 import ./site { Refusal, Site, Slide, is_legal, is_slide, keeps_bolted_pieces }
@@ -212,7 +213,7 @@ fn bolted_at(site: Site, slides: [Slide], at: Size) -> Bool {
 }
 
 fn hint(game: Game) -> Text {
-  slides = game.solve() else return warning(game)
+  slides = hints.best_solution(game) else return warning(game)
   next = slides.first() else return "Every piece is bolted down."
   advice = "Try \"{command.spell(next)}\". You can finish in {slides_text(slides.size)}."
   if not game.site.bolts_if_cut_short(next) { return advice }
