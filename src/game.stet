@@ -3,6 +3,8 @@
 // Each move that the player types is a part. A slide is what counts: one part, or several in a row
 // that move the same piece the same way. The rules judge a part as they would a slide, so both have
 // the type Slide.
+part proofs/game
+
 import ./deal { Deal }
 import ./joining { are_first_slides, carries_on, count_of, is_whole, join, joined, joins_last }
 import ./site {
@@ -41,7 +43,7 @@ pub fn Game.new(take deal: Deal) -> Game {
 pub fn Game.is_hopeless(self) -> Bool {
   claim result == is_hopeless(@site)
 
-  proof is_safe_so_far(@deal.start, @parts, @safe_count, @site)
+  proof safe_count_shows_hope(@deal.start, @parts, @safe_count, @site)
   @safe_count < @slide_count
 }
 
@@ -81,7 +83,15 @@ pub fn Game.add_part(edit self, part: Slide) {
     @safe_count = if is_fatal { @slide_count - 1 } else { @slide_count }
   }
 
-  proof after_push(@deal.start, old @parts, before, part, @site, old @safe_count, @safe_count)
+  proof safe_count_holds_after_adding(
+    @deal.start,
+    old @parts,
+    before,
+    part,
+    @site,
+    old @safe_count,
+    @safe_count,
+  )
 }
 
 // Takes back the last part. That goes through the rules too, so it can't lift a bolted piece.
@@ -120,7 +130,7 @@ pub fn Game.undo(edit self) {
   _ = @parts.pop()
   if not joins_last(@parts, last) { @slide_count -= 1 }
   @safe_count = min(@safe_count, @slide_count)
-  proof after_pop(@deal.start, old @parts, @site, old @site, old @safe_count)
+  proof safe_count_holds_after_undo(@deal.start, old @parts, @site, old @site, old @safe_count)
 }
 
 // Gives up this attempt, and begins another on the same deal with the first `kept` of its slides.
@@ -146,8 +156,7 @@ pub fn Game.restart(edit self, kept: Size = 0) {
   }
 }
 
-// The site can be finished all through the first `safe_count` slides, and at the end of no later
-// one.
+// The site can be finished all through this many slides, and at the end of no later one.
 spec fn is_safe_count(start: Site, parts: [Slide], safe_count: Int) -> Bool {
   0 <= safe_count <= count_of(parts) and every at in 0..parts.size + 1 {
     every reached: Site {
@@ -159,82 +168,5 @@ spec fn is_safe_count(start: Site, parts: [Slide], safe_count: Int) -> Bool {
         }
       }
     }
-  }
-}
-
-proof fn is_safe_so_far(start: Site, parts: [Slide], safe_count: Int, now: Site) {
-  require is_safe_count(start, parts, safe_count), leads_to(start, parts, now)
-  claim is_hopeless(now) == (safe_count < count_of(parts))
-}
-
-proof fn after_push(
-  start: Site,
-  parts: [Slide],
-  before: Site,
-  part: Slide,
-  after: Site,
-  safe_count: Int,
-  new_safe_count: Int,
-) {
-  spec longer = parts + [part]
-
-  require is_safe_count(start, parts, safe_count)
-  require leads_to(start, parts, before), is_slide(before, part, after)
-  require new_safe_count
-    == if is_hopeless(before) {
-      safe_count
-    } else {
-      count_of(longer) - if is_hopeless(after) { 1 } else { 0 }
-    }
-
-  claim is_safe_count(start, longer, new_safe_count)
-
-  is_safe_so_far(start, parts, safe_count, before)
-  site.only_bolts_end_hope(before, part, after)
-  prove every at in 0..longer.size + 1 {
-    every reached: Site {
-      if leads_to(start, longer[..at], reached) {
-        if count_of(longer[..at]) <= new_safe_count {
-          not is_hopeless(reached)
-        } else {
-          is_hopeless(reached) or not is_whole(longer, at)
-        }
-      }
-    }
-  } by {
-    if at == longer.size {
-      site.has_one_end(start, longer, after, reached)
-    } else {
-      joining.count_grows(parts, at)
-    }
-  }
-}
-
-proof fn after_pop(start: Site, parts: [Slide], before: Site, now: Site, safe_count: Int) {
-  require parts.size > 0
-
-  spec shorter = parts[..parts.size - 1]
-  spec last = parts[parts.size - 1]
-  spec new_safe_count = min(safe_count, count_of(shorter))
-
-  require is_safe_count(start, parts, safe_count), leads_to(start, shorter, before)
-  require is_slide(before, last, now), not now.pieces[last.piece].is_bolted()
-
-  claim is_safe_count(start, shorter, new_safe_count)
-
-  site.only_bolts_end_hope(before, last, now)
-  prove every at in 0..shorter.size + 1 {
-    every reached: Site {
-      if leads_to(start, shorter[..at], reached) {
-        if count_of(shorter[..at]) <= new_safe_count {
-          not is_hopeless(reached)
-        } else {
-          is_hopeless(reached) or not is_whole(shorter, at)
-        }
-      }
-    }
-  } by {
-    joining.count_grows(shorter, at)
-    if at == shorter.size { site.has_one_end(start, shorter, before, reached) }
   }
 }
