@@ -1,6 +1,7 @@
 // Keeps an attempt in a plain text file, which players may edit and swap.
 import file_details
 import io
+import system { FileKind }
 import ./command { SaveName, TypedName }
 import ./deal { Deal }
 import ./game { Game }
@@ -30,19 +31,18 @@ pub fn save(game: Game, name: SaveName, anyway: Bool) {
   if not anyway { check_nothing_is_lost(game, name) }
 
   text = encode(game)
-  older = stat_of(name)
+  stat_before = stat_following_links(name)
   io.save(path_of(name), text) catch error {
     // Its last step, which syncs the folder, can fail after the new save has replaced the old.
-    if stat_of(name) == older or contents_of(name) != text { fail error }
+    if not was_written(name, text, stat_before) { fail error }
   }
 }
 
 fn check_nothing_is_lost(game: Game, name: SaveName) {
-  path = path_of(name)
-  found = file_details.metadata(path, follow: false) else return
+  kind = kind_of_entry(name) else return
 
   // Even "anyway" couldn't replace a folder, a link or a pipe.
-  if found.kind is not :file { fail io.error(path, :not_file) }
+  if kind is not :file { fail io.error(path_of(name), :not_file) }
 
   older = read_game(name) catch _ { fail WouldLoseWork {} }
   is_same_site = older.deal.level == game.deal.level and older.deal.number == game.deal.number
@@ -51,24 +51,39 @@ fn check_nothing_is_lost(game: Game, name: SaveName) {
   }
 }
 
+// The file has changed, and now has this text. The text alone wouldn't show that it was written,
+// since an older save may have had the same.
+fn was_written(name: SaveName, text: Str, stat_before: io.Stat?) -> Bool {
+  stat_following_links(name) != stat_before and contents_of(name) == text
+}
+
 // Reads the file whose name is in lower case, or if nothing has that name, the one that was typed.
 pub fn load(typed: TypedName) -> Game {
   name: SaveName = typed.lower_ascii()
-  is_there = io.exists(path_of(name)) catch _ { fail CannotLoad.unreadable }
-  read_game(if is_there { name } else { typed })
+  kind = kind_of_entry(name) catch _ { fail CannotLoad.unreadable }
+  read_game(if kind is none { typed } else { name })
 }
 
 fn read_game(name: TypedName) -> Game { decode(contents_of(name) else fail CannotLoad.unreadable) }
 
 // Returns none if the file is missing or unreadable.
 fn contents_of(name: TypedName) -> Text? {
-  stat = try stat_of(name)
+  stat = try stat_following_links(name)
   if stat.kind is not :file { return none }  // Reading a named pipe would hang the game.
   contents = io.read(path_of(name)) catch _ { return none }
   contents.utf8_lossy()
 }
 
-fn stat_of(name: TypedName) -> io.Stat? {
+// Returns what has this name in the folder, or none if the name is free. It doesn't follow links,
+// since even a broken one takes up the name. If it can't tell, it fails, so that a name is never
+// mistaken for free.
+fn kind_of_entry(name: SaveName) -> FileKind? {
+  file_details.metadata(path_of(name), follow: false)?.kind
+}
+
+// Describes what reading this name would reach, so it follows links, as a read does. Returns none
+// if that's missing or can't be looked at, since either way there's nothing to read.
+fn stat_following_links(name: TypedName) -> io.Stat? {
   io.stat(path_of(name)) catch _ { none }
 }
 
