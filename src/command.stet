@@ -48,6 +48,7 @@ pub fn parse(line: Str) -> Command {
     ["new", level, number] => :new(parse_level(level), parse_number(number))
     ["save", name] => :save(parse_name(name), false)
     ["save", name, "anyway"] => :save(parse_name(name), true)
+    // `text` has lost the name's capitals, which load may need, so this splits `line` too.
     ["load", _] => :load(parse_name(line.words().list()[1]))
     ["save", ..] | ["load", ..] => fail Mistake.bad_name
     ["help"] | ["?"] => :help

@@ -58,10 +58,9 @@ fn was_written(name: SaveName, text: Str, stat_before: io.Stat?) -> Bool {
 }
 
 // Reads the file whose name is in lower case, or if nothing has that name, the one that was typed.
-pub fn load(typed: TypedName) -> Game {
-  name: SaveName = typed.lower_ascii()
+pub fn load(name: SaveName, as_typed: TypedName) -> Game {
   kind = kind_of_entry(name) catch _ { fail CannotLoad.unreadable }
-  read_game(if kind is none { typed } else { name })
+  read_game(if kind is none { as_typed } else { name })
 }
 
 fn read_game(name: TypedName) -> Game { decode(contents_of(name) else fail CannotLoad.unreadable) }

@@ -146,7 +146,7 @@ test "anything that has the lower-case name keeps load from trying the typed one
     else => io.save(path_of("ab"), "buy milk")
   }
 
-  expect load("Ab") fails :unreadable | :not_a_save
+  expect load("ab", as_typed: "Ab") fails :unreadable | :not_a_save
 }
 
 test "where the disk ignores case, a plain save keeps a file with a capital in its name"
@@ -154,5 +154,5 @@ test "where the disk ignores case, a plain save keeps a file with a capital in i
   Fs.ignores_case = true
   io.save(path_of("Ab"), "cottage easy 2\n")
   expect save(Game.new(Deal.new(:easy, 1)), "ab", anyway: false) fails WouldLoseWork
-  expect load("aB").deal.number == 2
+  expect load("ab", as_typed: "aB").deal.number == 2
 }

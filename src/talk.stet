@@ -82,9 +82,11 @@ pub fn respond(edit game: Game, line: Str) -> Text? {
   }
 
   // A load that fails changes nothing, and one that works gives the game that was read.
-  claim if command.parse(line) returns :load(name) {
+  claim if command.parse(line) returns :load(as_typed) {
     if saves.load returned _ {
-      any saves.load(from) returned loaded { from == name and identical(game, loaded) }
+      any saves.load(name, fallback) returned loaded {
+        name == as_typed.lower_ascii() and fallback == as_typed and identical(game, loaded)
+      }
     } else {
       identical(game, old game)
     }
@@ -115,7 +117,7 @@ pub fn respond(edit game: Game, line: Str) -> Text? {
       view(game)
     }
     :save(name, anyway) => save(game, name, anyway)
-    :load(name) => load(edit game, name)
+    :load(as_typed) => load(edit game, as_typed)
     :look => view(game)
     :help => help
     :quit => none
@@ -171,9 +173,9 @@ fn save(game: Game, name: SaveName, anyway: Bool) -> Text {
   "Saved {slides_text(game.slide_count)} as \"{name}\"."
 }
 
-fn load(edit game: Game, typed: TypedName) -> Text {
-  name = typed.lower_ascii()
-  game = saves.load(typed) catch problem {
+fn load(edit game: Game, as_typed: TypedName) -> Text {
+  name: SaveName = as_typed.lower_ascii()
+  game = saves.load(name, as_typed) catch problem {
     reason = match problem {
       :unreadable => return "Can't read \"{name}\"."
       :not_a_save => "it isn't a saved game."
