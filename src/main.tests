@@ -132,13 +132,18 @@ test "a save has the site and the slides that count, and can replace a longer on
   })
 }
 
+// Each of these lines would replace its file, after "ad" on easy site 1. The last two files already
+// have the text that's to be saved, so only the reply shows whether the save was made.
+const older_files_and_saves: List<(Text, Text)> = [
+  ("cottage hard 12\n", "save mine anyway"),
+  ("Cottage Easy 1\n", "save mine"),
+  ("cottage easy 1\na down 1\n", "save mine anyway"),
+  ("cottage easy 1\na down 1\n", "save mine"),
+]
+
 test "a save on a full disk says so, and leaves the older one whole" with scenarios {
   with_program(() => {
-    (older, save) = each(
-      ("cottage hard 12\n", "save mine anyway"),
-      ("cottage easy 1\na down 1\n", "save mine anyway"),
-      ("cottage easy 1\na down 1\n", "save mine"),
-    )
+    (older, save) = each(older_files_and_saves)
     write_file("mine.cottage", older)
     scenarios.set_disk_fault(:full)
     expect replies("--site 1", ["ad", save, "slides"])
@@ -146,12 +151,6 @@ test "a save on a full disk says so, and leaves the older one whole" with scenar
     expect read_file("mine.cottage") == older
   })
 }
-
-// Each of these lines would replace its file, on easy site 1.
-const older_files_and_saves: List<(Text, Text)> = [
-  ("cottage hard 12\n", "save mine anyway"),
-  ("Cottage Easy 1\n", "save mine"),
-]
 
 test "a save that is cut short leaves the older one or the new one" with scenarios {
   with_program(() => {
@@ -169,10 +168,10 @@ test "whichever disk call fails, the reply says which save is there" with scenar
     (older, save) = each(older_files_and_saves)
     write_file("mine.cottage", older)
     scenarios.set_disk_fault(:error_after(each(0..8)), optional: true)
-    reply = replies("--site 1", [save]).lines()[0]
-    is_saved = reply == "Saved 0 slides as \"mine\"."
+    reply = replies("--site 1", ["ad", save]).lines()[2]
+    is_saved = reply == "Saved 1 slide as \"mine\"."
     expect is_saved or reply == "Can't save \"mine\"."
-    expect read_file("mine.cottage") == if is_saved { "cottage easy 1\n" } else { older }
+    expect read_file("mine.cottage") == if is_saved { "cottage easy 1\na down 1\n" } else { older }
   })
 }
 

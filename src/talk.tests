@@ -274,28 +274,18 @@ test "new deals another site, at the same level unless it's told otherwise" {
   expect say(edit game, ["new"]).contains("Site 42 (medium)")
 }
 
-test "help covers keeping an attempt" {
+test "help covers keeping an attempt, hints and slides that join" {
   var game = first_site()
-  usage = each("slides", "restart 5", "save mine", "load mine")
-  expect say(edit game, ["help"]).contains("\n  {usage}  ")
-}
-
-test "help says how to replace a save" {
-  var game = first_site()
-  expect say(edit game, ["help"]).contains(`unless you type "save mine anyway"`)
-}
-
-test "help says how to load a name with a capital" {
-  var game = first_site()
-  expect say(edit game, ["help"]).contains("reads Mine.cottage, if there's no mine.cottage")
-}
-
-test "help says what a hint does" {
-  var game = first_site()
-  expect say(edit game, ["help"]).contains(each("one that joins your last", "stopping partway"))
-}
-
-test "help says that slides join" {
-  var game = first_site()
-  expect say(edit game, ["help"]).contains("same piece in the same direction joins your last one")
+  phrase = each(
+    "\n  slides  ",
+    "\n  restart 5  ",
+    "\n  save mine  ",
+    "\n  load mine  ",
+    `unless you type "save mine anyway"`,
+    "reads Mine.cottage, if there's no mine.cottage",
+    "one that joins your last",
+    "stopping partway",
+    "same piece in the same direction joins your last one",
+  )
+  expect say(edit game, ["help"]).contains(phrase)
 }
