@@ -1,30 +1,30 @@
 import random
 import ./deal { Level, SiteNumber }
 import ./hints
-import ./lot { Direction }
-import ./random_play { random_game }
+import ./random_play { random_game, random_turn }
 
-// Most slides are refused on a crowded site, so a generated list of them would hardly move.
 test "in a long random game, undo restores the site exactly" (level: Level, number: SiteNumber) {
   var game = Game.new(Deal.new(level, number)), rng = random.new(number)
-  var earlier = List<Site>()  // The sites since a piece was last bolted down.
+  var earlier = List<Site?>()  // The site before each part, or none if that part bolted a piece.
   for _ in 0..500 {
-    if rng.chance(0.05) {
-      if earlier.pop() is some(site) {
+    match random_turn(game, edit rng, undo_chance: 0.05) {
+      :add_part(part) => {
+        before = copy game.site
+        game.add_part(part) catch _ { continue }
+        earlier.push(if game.site.pieces[part.piece].is_bolted() { none } else { before })
+      }
+      :undo => if earlier.last() is some(some(site)) {
         game.undo()
         expect game.site == site
+        _ = earlier.pop()
       } else {
         expect game.undo() fails :no_slides | :bolted
       }
-
-      continue
+      :restart(kept) => {
+        game.restart(kept)
+        earlier.truncate(game.parts.size)
+      }
     }
-
-    before = copy game.site
-    piece = rng.below(level.piece_count)
-    direction = Direction.all[rng.below(4)]
-    game.add_part(Slide { piece, direction, distance: rng.between(1, 3) }) catch _ { continue }
-    if game.site.pieces[piece].is_bolted() { earlier.clear() } else { earlier.push(before) }
   }
 }
 
