@@ -1,4 +1,5 @@
 import ./deal { Deal }
+import ./site { allowed_slides }
 import ./sketch { sketch }
 
 fn survey_of(site: Site) -> Survey {
@@ -15,16 +16,10 @@ fn plain_moves(start: Site) -> List<(Site, List<Size>)> {
   while moves.size < sites.size {
     site = sites[moves.size]
     var targets = List<Size>()
-    for piece in 0..site.pieces.size {
-      for direction in Direction.all {
-        for distance in 1..=7 {
-          var next = copy site
-          next.slide(Slide { piece, direction, distance }) catch _ { break }
-          number = numbers.get_or_insert(next.pieces, sites.size)
-          if number == sites.size { sites.push(next) }
-          targets.push(number)
-        }
-      }
+    for (_, next) in allowed_slides(site) {
+      number = numbers.get_or_insert(next.pieces, sites.size)
+      if number == sites.size { sites.push(next) }
+      targets.push(number)
     }
 
     moves.push((site, targets))

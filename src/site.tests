@@ -4,6 +4,25 @@ fn Site.push(edit self, piece: Size, direction: Direction, distance: Distance = 
   @slide(Slide { piece, direction, distance })
 }
 
+// Returns every slide that the rules allow, with the site that it leads to. A slide that's refused
+// can't be allowed by going further, so each direction is tried until the first refusal.
+pub fn allowed_slides(site: Site) -> List<(Slide, Site)> {
+  var allowed = List<(Slide, Site)>()
+  for piece in 0..site.pieces.size {
+    for direction in Direction.all {
+      var slide = Slide { piece, direction, distance: 1 }
+      loop {
+        var next = copy site
+        next.slide(slide) catch _ { break }
+        allowed.push((slide, next))
+        slide.distance += 1
+      }
+    }
+  }
+
+  allowed
+}
+
 test "a piece that stops on its foundation is bolted down, and one that crosses it isn't" {
   var site = sketch(["A.^ ..^", "... A..", "... ..."])
   site.push(0, :down, 2)

@@ -1,7 +1,7 @@
 import ./deal { Deal, Level, SiteNumber }
 import ./joining
-import ./lot { Direction }
 import ./random_play { random_game }
+import ./site { allowed_slides }
 
 // A shortest solution to this site.
 const solution = ["ad", "bd", "bl", "du2", "dl3", "cu3", "ar3", "au", "bd", "dd"]
@@ -149,16 +149,9 @@ test "a hint doesn't go on with the last slide just because that's free" {
 // finished. One that's typed in parts needn't be tried, since it costs the same in one go.
 fn final_counts(game: Game) -> List<(Slide, Int)> {
   var counts = List<(Slide, Int)>()
-  for piece in 0..game.site.pieces.size {
-    for direction in Direction.all {
-      for distance in 1..=7 {
-        slide = Slide { piece, direction, distance }
-        var next = copy game.site
-        next.slide(slide) catch _ { break }
-        rest = game.deal.survey.solve(next) else continue
-        counts.push((slide, joining.join(game.parts + [slide]).size + rest.size))
-      }
-    }
+  for (slide, next) in allowed_slides(game.site) {
+    rest = game.deal.survey.solve(next) else continue
+    counts.push((slide, joining.join(game.parts + [slide]).size + rest.size))
   }
 
   counts
