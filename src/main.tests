@@ -3,7 +3,22 @@ import server/scenarios {
   CommandResult, check_all_or_nothing, check_concurrent, read_file, run_command, write_file,
 }
 
-fn with_program(scene: fn()) { scenarios.run(main, autostart: false, scene) }
+// Runs a scene on a simulated machine that has the real main installed.
+pub fn with_program(scene: fn()) { scenarios.run(main, autostart: false, scene) }
+
+// Returns what it prints after the welcome. Of each drawing, only the status line is kept.
+pub fn replies(options: Str, lines: [Str]) -> Text {
+  run = run_command(options, input: lines.join("\n"))
+  expect run.exit_code == 0 and run.stderr == ""
+  var kept = List<Str>(), is_drawing = false
+  for line in run.stdout.lines() {
+    if line.is_empty() { is_drawing = true }
+    if line.starts_with("Site ") { is_drawing = false }
+    if not is_drawing { kept.push(line) }
+  }
+
+  kept[5..].join("\n")
+}
 
 test "it plays the site that's asked for, until the player quits" with scenarios {
   with_program(() => {
@@ -32,20 +47,6 @@ test "a bad option is refused" with scenarios {
       == CommandResult { exit_code: 2, stderr: "cottage: --site must be at least 1 (see --help)\n" }
     expect run_command("--level impossible").exit_code == 2
   })
-}
-
-// Returns what it prints after the welcome. Of each drawing, only the status line is kept.
-fn replies(options: Str, lines: [Str]) -> Text {
-  run = run_command(options, input: lines.join("\n"))
-  expect run.exit_code == 0 and run.stderr == ""
-  var kept = List<Str>(), is_drawing = false
-  for line in run.stdout.lines() {
-    if line.is_empty() { is_drawing = true }
-    if line.starts_with("Site ") { is_drawing = false }
-    if not is_drawing { kept.push(line) }
-  }
-
-  kept[5..].join("\n")
 }
 
 test "a player lists an attempt, and goes back into it" with scenarios {
@@ -712,79 +713,6 @@ test "a plain save keeps a file that won't load, or is of another site" with sce
   })
 }
 
-test "a hint that crosses the piece's foundation says to type it in one go" with scenarios {
-  with_program(() => {
-    lines = ["hint", "a down 4", "hint", "b right 2", "hint"]
-    expect replies("--level easy --site 4", lines) == """
-      Try "a down 4". You can finish in 8 slides.
-      Site 4 (easy)   Slides: 1   Par: 8   Bolted: 0 of 4
-      You slide beam A down 4.
-      Try "b right 2". You can finish in 7 slides.
-      Type it in one go, since stopping on the way can bolt down beam B.
-      Site 4 (easy)   Slides: 2   Par: 8   Bolted: 0 of 4
-      You slide beam B right 2.
-      Try "c up 1". You can finish in 6 slides.
-      """
-  })
-}
-
-test "a hint goes on with the last slide, if that begins a shortest solution" with scenarios {
-  with_program(() => {
-    lines = [
-      "ad", "bd", "bl", "du2", "dl", "hint", "dl", "hint", "dl", "hint", "cu3", "ar3", "au", "bd",
-      "dd",
-    ]
-    expect replies("--level easy --site 1", lines) == """
-      Site 1 (easy)   Slides: 1   Par: 10   Bolted: 0 of 4
-      You slide stair unit A down 1.
-      Site 1 (easy)   Slides: 2   Par: 10   Bolted: 0 of 4
-      You slide beam B down 1.
-      Site 1 (easy)   Slides: 3   Par: 10   Bolted: 0 of 4
-      You slide beam B left 1.
-      Site 1 (easy)   Slides: 4   Par: 10   Bolted: 0 of 4
-      You slide beam D up 2.
-      Site 1 (easy)   Slides: 5   Par: 10   Bolted: 0 of 4
-      You slide beam D left 1.
-      Try "d left 2". You can finish in 6 slides.
-      Site 1 (easy)   Slides: 5   Par: 10   Bolted: 0 of 4
-      You slide beam D left 1.
-      Try "d left 1". You can finish in 6 slides.
-      Site 1 (easy)   Slides: 5   Par: 10   Bolted: 0 of 4
-      You slide beam D left 1.
-      Try "c up 3". You can finish in 5 slides.
-      Site 1 (easy)   Slides: 6   Par: 10   Bolted: 1 of 4
-      You bolt down stair unit C.
-      Site 1 (easy)   Slides: 7   Par: 10   Bolted: 1 of 4
-      You slide stair unit A right 3.
-      Site 1 (easy)   Slides: 8   Par: 10   Bolted: 2 of 4
-      You bolt down stair unit A.
-      Site 1 (easy)   Slides: 9   Par: 10   Bolted: 3 of 4
-      You bolt down beam B.
-      Site 1 (easy)   Slides: 10   Par: 10   Bolted: 4 of 4
-      The tower goes up, and the cottage stays put! You took 10 slides.
-      That's par, and it can't be done in fewer. Type "new" for another site.
-      """
-  })
-}
-
-test "a hint knows the last slide after a load, an undo or a restart" with scenarios {
-  with_program(() => {
-    write_file("part.cottage", "cottage easy 1\na down 1\nb down 1\nb left 1\nd up 2\nd left 1\n")
-    lines = ["load part", "hint", "undo", "hint", "restart 2", "hint"]
-    expect replies("--level easy --site 2", lines) == """
-      Site 1 (easy)   Slides: 5   Par: 10   Bolted: 0 of 4
-      You load "part", with 5 slides.
-      Try "d left 2". You can finish in 6 slides.
-      Site 1 (easy)   Slides: 4   Par: 10   Bolted: 0 of 4
-      You take back a slide.
-      Try "d left 3". You can finish in 6 slides.
-      Site 1 (easy)   Slides: 2   Par: 10   Bolted: 0 of 4
-      You begin again and replay 2 slides.
-      Try "b left 1". You can finish in 8 slides.
-      """
-  })
-}
-
 test "a save with a capital in its name is loaded by that spelling, and never written"
     with scenarios {
   with_program(() => {
@@ -905,22 +833,6 @@ test "a restart that keeps a joined slide that went wrong gets the warning again
       Type "restart 2" to go back to just before it went wrong.
       Site 24 (easy)   Slides: 2   Par: 7   Bolted: 0 of 4
       You begin again and replay 2 slides.
-      """
-  })
-}
-
-test "after a load, a hint joins by the shorter slide, and not just because it's free"
-    with scenarios {
-  with_program(() => {
-    write_file("tie.cottage", "cottage easy 87\nd right 1\nb up 1\n")
-    write_file("free.cottage", "cottage easy 1\nd up 2\nc up 1\n")
-    expect replies("--level easy --site 2", ["load tie", "hint", "load free", "hint"]) == """
-      Site 87 (easy)   Slides: 2   Par: 10   Bolted: 0 of 4
-      You load "tie", with 2 slides.
-      Try "b up 1". You can finish in 9 slides.
-      Site 1 (easy)   Slides: 2   Par: 10   Bolted: 0 of 4
-      You load "free", with 2 slides.
-      Try "a down 1". You can finish in 9 slides.
       """
   })
 }

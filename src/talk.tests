@@ -1,15 +1,10 @@
-import ./deal { Deal, Level, SiteNumber }
-import ./joining
-import ./random_play { random_game }
-import ./site { allowed_slides }
-
 // A shortest solution to this site.
-const solution = ["ad", "bd", "bl", "du2", "dl3", "cu3", "ar3", "au", "bd", "dd"]
+pub const solution = ["ad", "bd", "bl", "du2", "dl3", "cu3", "ar3", "au", "bd", "dd"]
 
-fn first_site() -> Game { Game.new(Deal.new(:easy, 1)) }
+pub fn first_site() -> Game { Game.new(Deal.new(:easy, 1)) }
 
 // Returns the reply to the last line.
-fn say(edit game: Game, lines: [Str]) -> Text {
+pub fn say(edit game: Game, lines: [Str]) -> Text {
   var reply = ""
   for line in lines {
     reply = respond(edit game, line) else panic("the game ended")
@@ -77,106 +72,6 @@ test "a finished site is scored against par" {
   _ = say(edit game, ["bl", "br"])
   expect say(edit game, solution)
     .ends_with("You took 12 slides.\nThat's 2 over par. Type \"new\" for another site.")
-}
-
-test "a hint names the next slide, and doesn't make it" {
-  var game = first_site()
-  expect say(edit game, ["hint"]) == `Try "a down 1". You can finish in 10 slides.`
-  expect game.slide_count == 0
-  _ = say(edit game, solution)
-  expect say(edit game, ["hint"]) == "Every piece is bolted down."
-}
-
-test "typing each hint finishes a site at par" (level: Level, number: SiteNumber) {
-  var game = Game.new(Deal.new(level, number))
-  for _ in 0..game.deal.par() {
-    suggestion = say(edit game, ["hint"]).split('"').list()[1]
-    _ = say(edit game, [suggestion])
-  }
-
-  expect game.site.is_finished() and game.slide_count == game.deal.par()
-}
-
-// Returns a game that's been played at random, but can still be finished.
-fn hopeful_game(level: Level, number: SiteNumber) -> Game {
-  var game = random_game(level, number)
-  game.restart(game.safe_count)
-  game
-}
-
-// Returns the slide that a hint suggests.
-fn suggested(reply: Str) -> Slide {
-  :slide(slide) = command.parse(reply.split('"').list()[1]) else panic("a hint names a slide")
-  slide
-}
-
-test "a hint warns just if going a square at a time would bolt the piece too soon" (
-  level: Level,
-  number: SiteNumber,
-) {
-  var game = hopeful_game(level, number)
-  while not game.site.is_finished() {
-    reply = say(edit game, ["hint"])
-    slide = suggested(reply)
-    var careful = copy game.site, warnings = List<Text>()
-    for _ in 1..slide.distance {
-      careful.slide(Slide { ..slide, distance: 1 })
-      if careful.pieces[slide.piece].is_bolted() {
-        name = piece_name(careful, slide.piece)
-        warnings.push("Type it in one go, since stopping on the way can bolt down {name}.")
-        break
-      }
-    }
-
-    expect reply.lines()[1..].join("\n") == warnings.join("\n")
-    game.add_part(slide)
-  }
-}
-
-test "of two slides that would join and do as well, a hint suggests the shorter" {
-  var game = Game.new(Deal.new(:easy, 87))
-  expect say(edit game, ["dr", "bu", "hint"]) == `Try "b up 1". You can finish in 9 slides.`
-  expect say(edit game, ["bu2", "hint"]).contains("You can finish in 8 slides.")
-}
-
-test "a hint doesn't go on with the last slide just because that's free" {
-  var game = first_site()
-  expect say(edit game, ["du2", "cu", "hint"]) == `Try "a down 1". You can finish in 9 slides.`
-  expect say(edit game, ["cu", "hint"]).contains("You can finish in 9 slides.")
-}
-
-// Tries every slide. Returns each that leaves hope, with the count at which it lets the site be
-// finished. One that's typed in parts needn't be tried, since it costs the same in one go.
-fn final_counts(game: Game) -> List<(Slide, Int)> {
-  var counts = List<(Slide, Int)>()
-  for (slide, next) in allowed_slides(game.site) {
-    rest = game.deal.survey.solve(next) else continue
-    counts.push((slide, joining.join(game.parts + [slide]).size + rest.size))
-  }
-
-  counts
-}
-
-fn count_after_hints(take game: Game) -> Int {
-  while not game.site.is_finished() { game.add_part(suggested(say(edit game, ["hint"]))) }
-  game.slide_count
-}
-
-test "from anywhere, typing each hint finishes with the lowest count there is" (
-  level: Level,
-  number: SiteNumber,
-) {
-  var game = hopeful_game(level, number)
-  while final_counts(game).min_by(((_, count)) => count) is some((best, lowest)) {
-    expect count_after_hints(game) == lowest
-
-    // Where it's safe, this goes on by just one square, since random play seldom stops partway.
-    game.add_part(
-      if game.site.bolts_if_cut_short(best) { best } else { Slide { ..best, distance: 1 } }
-    )
-  }
-
-  expect game.site.is_finished()
 }
 
 test "the player is told as soon as a bolted piece makes the site hopeless" {
