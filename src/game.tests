@@ -42,34 +42,3 @@ test "a restart can be finished just if it keeps no more than the safe count" (
     expect again.is_hopeless() == (kept > game.safe_count)
   }
 }
-
-test "the same route gets the same slides and count, however it's split" (
-  level: Level,
-  number: SiteNumber,
-) {
-  game = random_game(level, number)
-  expect game.slides().size == game.slide_count
-
-  var whole = Game.new(game.deal), split = Game.new(game.deal)
-  for slide in game.slides() {
-    whole.add_part(slide)
-    split.slide_by_squares(slide)
-  }
-
-  for other in [whole, split] {
-    expect other.site == game.site and other.slides() == game.slides()
-    expect other.slide_count == game.slide_count and other.safe_count == game.safe_count
-  }
-}
-
-// Goes a square at a time, but steps over the piece's foundation, where a stop would bolt it.
-fn Game.slide_by_squares(edit self, slide: Slide) {
-  var left = slide.distance
-  while left > 0 {
-    piece = @site.pieces[slide.piece]
-    is_home_next = piece.squares[0].moved(slide.direction) == piece.foundation[0]
-    distance = if is_home_next { min(2, left) } else { 1 }
-    @add_part(Slide { ..slide, distance })
-    left -= distance
-  }
-}

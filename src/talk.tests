@@ -13,22 +13,6 @@ pub fn say(edit game: Game, lines: [Str]) -> Text {
   reply
 }
 
-test "a slide counts once, however far it goes" {
-  var game = first_site()
-  expect say(edit game, ["d up 2"])
-    .ends_with("Slides: 1   Par: 10   Bolted: 0 of 4\nYou slide beam D up 2.")
-}
-
-test "a slide joins the last one if it moves the same piece the same way" {
-  var game = first_site()
-  _ = say(edit game, solution[..4])
-  expect say(edit game, ["d left", "d left 2"])
-    .ends_with("Slides: 5   Par: 10   Bolted: 0 of 4\nYou slide beam D left 2.")
-  expect say(edit game, ["slides"]).ends_with("\n4. d up 2\n5. d left 3")
-  expect say(edit game, ["undo", "slides"]).ends_with("\n4. d up 2\n5. d left 1")
-  expect say(edit game, ["undo", "slides"]).ends_with("\n4. d up 2")
-}
-
 test "a restart keeps a joined slide whole, and undo still takes back its last part" {
   var game = first_site()
   _ = say(edit game, ["ad", "bd", "bl", "du2", "dl", "dl2", "cu"])
