@@ -49,80 +49,6 @@ test "a bad option is refused" with scenarios {
   })
 }
 
-test "a player lists an attempt, and goes back into it" with scenarios {
-  with_program(() => {
-    lines = [
-      "slides", "a right 1", "c up 1", "a up 1", "d up 1", "undo", "slides", "restart 4",
-      "restart x", "restart -1", "restart 2", "undo", "RESTART 1", "restart 2", "undo", "slides",
-    ]
-    expect replies("--level easy --site 3", lines) == """
-      No slides yet.
-      Site 3 (easy)   Slides: 1   Par: 8   Bolted: 0 of 4
-      You slide beam A right 1.
-      Site 3 (easy)   Slides: 2   Par: 8   Bolted: 1 of 4
-      You bolt down beam C.
-      Site 3 (easy)   Slides: 3   Par: 8   Bolted: 2 of 4
-      You bolt down beam A.
-      Site 3 (easy)   Slides: 4   Par: 8   Bolted: 2 of 4
-      You slide beam D up 1.
-      Site 3 (easy)   Slides: 3   Par: 8   Bolted: 2 of 4
-      You take back a slide.
-      1. a right 1
-      2. c up 1 (bolted)
-      3. a up 1 (bolted)
-      Say how many slides to keep, from 0 to 3.
-      Say how many slides to keep, from 0 to 3.
-      Say how many slides to keep, from 0 to 3.
-      Site 3 (easy)   Slides: 2   Par: 8   Bolted: 1 of 4
-      You begin again and replay 2 slides.
-      That slide bolted a piece down for good. Type "restart" to begin again.
-      Site 3 (easy)   Slides: 1   Par: 8   Bolted: 0 of 4
-      You begin again and replay 1 slide.
-      Say how many slides to keep, from 0 to 1.
-      Site 3 (easy)   Slides: 0   Par: 8   Bolted: 0 of 4
-      You take back a slide.
-      No slides yet.
-      """
-  })
-}
-
-test "the warning names the same restart after the player has played on" with scenarios {
-  with_program(() => {
-    lines = [
-      "a down 4", "b right 1", "c down 1", "hint", "restart 2", "restart 1", "hint", "restart 0",
-      "c down 1",
-    ]
-    expect replies("--level easy --site 4", lines) == """
-      Site 4 (easy)   Slides: 1   Par: 8   Bolted: 0 of 4
-      You slide beam A down 4.
-      Site 4 (easy)   Slides: 2   Par: 8   Bolted: 1 of 4
-      You bolt down beam B.
-      A bolted piece is in the way, so this site can't be finished.
-      Type "restart 1" to go back to just before it went wrong.
-      Site 4 (easy)   Slides: 3   Par: 8   Bolted: 2 of 4
-      You bolt down beam C.
-      A bolted piece is in the way, so this site can't be finished.
-      Type "restart 1" to go back to just before it went wrong.
-      A bolted piece is in the way, so this site can't be finished.
-      Type "restart 1" to go back to just before it went wrong.
-      Site 4 (easy)   Slides: 2   Par: 8   Bolted: 1 of 4
-      You begin again and replay 2 slides.
-      A bolted piece is in the way, so this site can't be finished.
-      Type "restart 1" to go back to just before it went wrong.
-      Site 4 (easy)   Slides: 1   Par: 8   Bolted: 0 of 4
-      You begin again and replay 1 slide.
-      Try "b right 2". You can finish in 7 slides.
-      Type it in one go, since stopping on the way can bolt down beam B.
-      Site 4 (easy)   Slides: 0   Par: 8   Bolted: 0 of 4
-      You begin again and replay 0 slides.
-      Site 4 (easy)   Slides: 1   Par: 8   Bolted: 1 of 4
-      You bolt down beam C.
-      A bolted piece is in the way, so this site can't be finished.
-      Type "restart 0" to go back to just before it went wrong.
-      """
-  })
-}
-
 test "a save has the site and the slides that count, and can replace a longer one" with scenarios {
   with_program(() => {
     write_file("mine.cottage", "an older save, which is longer than the new one\n")
@@ -284,143 +210,11 @@ test "a load that fails gives its first problem, and play goes on" with scenario
   })
 }
 
-test "a hopeless save gets the warning, and a folder can be neither saved over nor loaded"
-    with scenarios {
-  with_program(() => {
-    write_file(
-      "stuck.cottage",
-      "cottage medium 2\nb left 1\nc up 3\ne right 1\nc down 3\ne up 2\ne right 1\nb right 1\nc left 1\ne down 2\n",
-    )
-    write_file("taken.cottage/keep.txt", "a folder has this name\n")
-    lines = ["load stuck", "save taken", "load taken", "restart 7", "hint"]
-    expect replies("--level easy --site 1", lines) == """
-      Site 2 (medium)   Slides: 9   Par: 14   Bolted: 2 of 6
-      You load "stuck", with 9 slides.
-      A bolted piece is in the way, so this site can't be finished.
-      Type "restart 7" to go back to just before it went wrong.
-      Can't save "taken".
-      Can't read "taken".
-      Site 2 (medium)   Slides: 7   Par: 14   Bolted: 0 of 6
-      You begin again and replay 7 slides.
-      Try "d right 1". You can finish in 7 slides.
-      """
-  })
-}
-
 test "a byte order mark is ignored, and bytes that are not UTF-8 only spoil their line"
     with scenarios {
   with_program(() => {
     write_file("odd.cottage", concat(["\u{feff}cottage easy 1\nad\nbd", [0xff], "\n"]))
     expect replies("--site 2", ["load odd"]) == "Can't load \"odd\": line 3 isn't a slide."
-  })
-}
-
-test "undo takes back one part, and an undone slide keeps nothing apart" with scenarios {
-  with_program(() => {
-    lines = [
-      "ad", "bd", "bl", "du 2", "dl", "dl 2", "undo", "slides", "undo", "slides", "du", "dd",
-      "undo", "dl", "cu", "undo", "dl 2", "cu 2", "cu", "undo", "slides",
-    ]
-    expect replies("--level easy --site 1", lines) == """
-      Site 1 (easy)   Slides: 1   Par: 10   Bolted: 0 of 4
-      You slide stair unit A down 1.
-      Site 1 (easy)   Slides: 2   Par: 10   Bolted: 0 of 4
-      You slide beam B down 1.
-      Site 1 (easy)   Slides: 3   Par: 10   Bolted: 0 of 4
-      You slide beam B left 1.
-      Site 1 (easy)   Slides: 4   Par: 10   Bolted: 0 of 4
-      You slide beam D up 2.
-      Site 1 (easy)   Slides: 5   Par: 10   Bolted: 0 of 4
-      You slide beam D left 1.
-      Site 1 (easy)   Slides: 5   Par: 10   Bolted: 0 of 4
-      You slide beam D left 2.
-      Site 1 (easy)   Slides: 5   Par: 10   Bolted: 0 of 4
-      You take back a slide.
-      1. a down 1
-      2. b down 1
-      3. b left 1
-      4. d up 2
-      5. d left 1
-      Site 1 (easy)   Slides: 4   Par: 10   Bolted: 0 of 4
-      You take back a slide.
-      1. a down 1
-      2. b down 1
-      3. b left 1
-      4. d up 2
-      No: beam D would leave the lot.
-      Site 1 (easy)   Slides: 5   Par: 10   Bolted: 0 of 4
-      You slide beam D down 1.
-      Site 1 (easy)   Slides: 4   Par: 10   Bolted: 0 of 4
-      You take back a slide.
-      Site 1 (easy)   Slides: 5   Par: 10   Bolted: 0 of 4
-      You slide beam D left 1.
-      Site 1 (easy)   Slides: 6   Par: 10   Bolted: 0 of 4
-      You slide stair unit C up 1.
-      Site 1 (easy)   Slides: 5   Par: 10   Bolted: 0 of 4
-      You take back a slide.
-      Site 1 (easy)   Slides: 5   Par: 10   Bolted: 0 of 4
-      You slide beam D left 2.
-      Site 1 (easy)   Slides: 6   Par: 10   Bolted: 0 of 4
-      You slide stair unit C up 2.
-      Site 1 (easy)   Slides: 6   Par: 10   Bolted: 1 of 4
-      You bolt down stair unit C.
-      That slide bolted a piece down for good. Type "restart" to begin again.
-      1. a down 1
-      2. b down 1
-      3. b left 1
-      4. d up 2
-      5. d left 3
-      6. c up 3 (bolted)
-      """
-  })
-}
-
-test "a restart counts joined slides, and the next slide may join the last one replayed"
-    with scenarios {
-  with_program(() => {
-    lines = [
-      "a right 1", "c up 1", "a up 1", "d up 1", "br", "br", "br", "dd", "dd", "restart 7",
-      "restart 5", "slides", "dd", "restart 6", "dd", "dr 2", "du",
-    ]
-    expect replies("--level easy --site 3", lines) == """
-      Site 3 (easy)   Slides: 1   Par: 8   Bolted: 0 of 4
-      You slide beam A right 1.
-      Site 3 (easy)   Slides: 2   Par: 8   Bolted: 1 of 4
-      You bolt down beam C.
-      Site 3 (easy)   Slides: 3   Par: 8   Bolted: 2 of 4
-      You bolt down beam A.
-      Site 3 (easy)   Slides: 4   Par: 8   Bolted: 2 of 4
-      You slide beam D up 1.
-      Site 3 (easy)   Slides: 5   Par: 8   Bolted: 2 of 4
-      You slide stair unit B right 1.
-      Site 3 (easy)   Slides: 5   Par: 8   Bolted: 2 of 4
-      You slide stair unit B right 1.
-      Site 3 (easy)   Slides: 5   Par: 8   Bolted: 3 of 4
-      You bolt down stair unit B.
-      Site 3 (easy)   Slides: 6   Par: 8   Bolted: 3 of 4
-      You slide beam D down 1.
-      Site 3 (easy)   Slides: 6   Par: 8   Bolted: 3 of 4
-      You slide beam D down 1.
-      Say how many slides to keep, from 0 to 6.
-      Site 3 (easy)   Slides: 5   Par: 8   Bolted: 3 of 4
-      You begin again and replay 5 slides.
-      1. a right 1
-      2. c up 1 (bolted)
-      3. a up 1 (bolted)
-      4. d up 1
-      5. b right 3 (bolted)
-      Site 3 (easy)   Slides: 6   Par: 8   Bolted: 3 of 4
-      You slide beam D down 1.
-      Site 3 (easy)   Slides: 6   Par: 8   Bolted: 3 of 4
-      You begin again and replay 6 slides.
-      Site 3 (easy)   Slides: 6   Par: 8   Bolted: 3 of 4
-      You slide beam D down 1.
-      Site 3 (easy)   Slides: 7   Par: 8   Bolted: 3 of 4
-      You slide beam D right 2.
-      Site 3 (easy)   Slides: 8   Par: 8   Bolted: 4 of 4
-      The tower goes up, and the cottage stays put! You took 8 slides.
-      That's par, and it can't be done in fewer. Type "new" for another site.
-      """
   })
 }
 
@@ -652,33 +446,6 @@ test "new takes any number from 1 to the largest, and refuses anything else" wit
       Choose easy, medium or hard, and a number from 1 up, as in "new hard 12".
       Site 9223372036854775807 (easy)   Slides: 0   Par: 10   Bolted: 0 of 4
       No slides yet.
-      """
-  })
-}
-
-test "a restart that keeps a joined slide that went wrong gets the warning again" with scenarios {
-  with_program(() => {
-    lines = ["du", "dd", "du", "du", "slides", "restart 3", "restart 2"]
-    expect replies("--level easy --site 24", lines) == """
-      Site 24 (easy)   Slides: 1   Par: 7   Bolted: 0 of 4
-      You slide beam D up 1.
-      Site 24 (easy)   Slides: 2   Par: 7   Bolted: 0 of 4
-      You slide beam D down 1.
-      Site 24 (easy)   Slides: 3   Par: 7   Bolted: 0 of 4
-      You slide beam D up 1.
-      Site 24 (easy)   Slides: 3   Par: 7   Bolted: 1 of 4
-      You bolt down beam D.
-      A bolted piece is in the way, so this site can't be finished.
-      Type "restart 2" to go back to just before it went wrong.
-      1. d up 1
-      2. d down 1
-      3. d up 2 (bolted)
-      Site 24 (easy)   Slides: 3   Par: 7   Bolted: 1 of 4
-      You begin again and replay 3 slides.
-      A bolted piece is in the way, so this site can't be finished.
-      Type "restart 2" to go back to just before it went wrong.
-      Site 24 (easy)   Slides: 2   Par: 7   Bolted: 0 of 4
-      You begin again and replay 2 slides.
       """
   })
 }

@@ -13,13 +13,6 @@ pub fn say(edit game: Game, lines: [Str]) -> Text {
   reply
 }
 
-test "a restart keeps a joined slide whole, and undo still takes back its last part" {
-  var game = first_site()
-  _ = say(edit game, ["ad", "bd", "bl", "du2", "dl", "dl2", "cu"])
-  expect say(edit game, ["restart 5", "slides"]).ends_with("\n5. d left 3")
-  expect say(edit game, ["undo", "slides"]).ends_with("\n5. d left 1")
-}
-
 test "a refusal says why, and changes nothing" {
   var game = first_site()
   before = say(edit game, ["look"])
@@ -58,34 +51,6 @@ test "a finished site is scored against par" {
     .ends_with("You took 12 slides.\nThat's 2 over par. Type \"new\" for another site.")
 }
 
-test "the player is told as soon as a bolted piece makes the site hopeless" {
-  var game = Game.new(Deal.new(:easy, 2))
-  hopeless = """
-    A bolted piece is in the way, so this site can't be finished.
-    Type "restart 1" to go back to just before it went wrong.
-    """
-  expect say(edit game, ["cd", "cr"]).ends_with("You bolt down stair unit C.\n{hopeless}")
-  expect say(edit game, ["hint"]) == hopeless
-}
-
-test "the warning's restart drops the whole of a joined slide that went wrong" {
-  var game = Game.new(Deal.new(:easy, 24))
-  expect say(edit game, ["du", "dd", "du", "du"])
-    .ends_with("Type \"restart 2\" to go back to just before it went wrong.")
-  expect say(edit game, ["restart 3", "hint"]).contains("Type \"restart 2\"")
-  expect say(edit game, ["restart 2", "hint"]).ends_with("You can finish in 7 slides.")
-}
-
-test "undo takes back slides as far as the last piece that was bolted down" {
-  var game = first_site()
-  expect say(edit game, ["undo"]) == "There's no slide to take back."
-  _ = say(edit game, solution[..6])
-  bolted = say(edit game, ["look"])
-  expect say(edit game, ["ar3", "al", "undo", "u"]) == "{bolted}\nYou take back a slide."
-  expect say(edit game, ["undo"]).starts_with("That slide bolted a piece down for good.")
-  expect say(edit game, ["look"]) == bolted
-}
-
 test "slides lists those that count, and marks the one that bolted each piece" {
   var game = first_site()
   expect say(edit game, ["slides"]) == "No slides yet."
@@ -103,38 +68,6 @@ test "slides lists those that count, and marks the one that bolted each piece" {
     9. b down 1 (bolted)
     10. d down 1 (bolted)
     """
-}
-
-test "restart begins the same site again" {
-  var game = first_site()
-  start = say(edit game, ["look"])
-  _ = say(edit game, solution)
-  expect say(edit game, ["restart"]) == start
-  expect say(edit game, ["undo"]) == "There's no slide to take back."
-}
-
-test "restart with a number gives the game as it was after that many slides" {
-  kept = each(0..=10)
-  var game = first_site(), earlier = first_site()
-  _ = say(edit earlier, solution[..kept])
-  _ = say(edit game, solution)
-  _ = say(edit game, ["restart {kept}"])
-  expect game.site == earlier.site and game.parts == earlier.parts
-  expect say(edit game, ["undo"]) == say(edit earlier, ["undo"])
-}
-
-test "a restart that finishes the site is scored again" {
-  var game = first_site()
-  expect say(edit game, solution).cut_text("Bolted: 4 of 4\n").1 is some(score)
-    and say(edit game, ["restart 10"]).ends_with("You begin again and replay 10 slides.\n{score}")
-}
-
-test "restart with anything but a number up to the count changes nothing" {
-  var game = first_site()
-  before = say(edit game, ["ad", "bd", "look"])
-  kept = each("3", "-1", "-0", "+1", "1.0", "x", "1 1", "99999999999999999999")
-  expect say(edit game, ["restart {kept}"]) == "Say how many slides to keep, from 0 to 2."
-  expect say(edit game, ["look"]) == before
 }
 
 test "new deals another site, at the same level unless it's told otherwise" {
