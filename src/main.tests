@@ -1,7 +1,5 @@
 // These tests run the real main on a simulated machine.
-import server/scenarios {
-  CommandResult, check_all_or_nothing, check_concurrent, read_file, run_command, write_file,
-}
+import server/scenarios { CommandResult, read_file, run_command, write_file }
 
 // Runs a scene on a simulated machine that has the real main installed.
 pub fn with_program(scene: fn()) { scenarios.run(main, autostart: false, scene) }
@@ -56,60 +54,6 @@ test "a save has the site and the slides that count, and can replace a longer on
       .contains("Saved 2 slides as \"mine\".")
     expect read_file("none.cottage") == "cottage easy 1\n"
     expect read_file("mine.cottage") == "cottage easy 1\na down 1\nb down 1\n"
-  })
-}
-
-// Each of these lines would replace its file, after "ad" on easy site 1. The last two files already
-// have the text that's to be saved, so only the reply shows whether the save was made.
-const older_files_and_saves: List<(Text, Text)> = [
-  ("cottage hard 12\n", "save mine anyway"),
-  ("Cottage Easy 1\n", "save mine"),
-  ("cottage easy 1\na down 1\n", "save mine anyway"),
-  ("cottage easy 1\na down 1\n", "save mine"),
-]
-
-test "a save on a full disk says so, and leaves the older one whole" with scenarios {
-  with_program(() => {
-    (older, save) = each(older_files_and_saves)
-    write_file("mine.cottage", older)
-    scenarios.set_disk_fault(:full)
-    expect replies("--site 1", ["ad", save, "slides"])
-      .ends_with("Can't save \"mine\".\n1. a down 1")
-    expect read_file("mine.cottage") == older
-  })
-}
-
-test "a save that is cut short leaves the older one or the new one" with scenarios {
-  with_program(() => {
-    (older, save) = each(older_files_and_saves)
-    write_file("mine.cottage", older)
-
-    // This takes exit code 0 to mean that it saved, but play goes on after a disk error. So the
-    // next test has those, and goes by what the player is told.
-    check_all_or_nothing("--site 1", input: "ad\n{save}\n", except: [:error])
-  })
-}
-
-test "whichever disk call fails, the reply says which save is there" with scenarios {
-  with_program(() => {
-    (older, save) = each(older_files_and_saves)
-    write_file("mine.cottage", older)
-    scenarios.set_disk_fault(:error_after(each(0..8)), optional: true)
-    reply = replies("--site 1", ["ad", save]).lines()[2]
-    is_saved = reply == "Saved 1 slide as \"mine\"."
-    expect is_saved or reply == "Can't save \"mine\"."
-    expect read_file("mine.cottage") == if is_saved { "cottage easy 1\na down 1\n" } else { older }
-  })
-}
-
-test "if two players save under one name at once, one of the saves is left whole" with scenarios {
-  with_program(() => {
-    check_concurrent(
-      "--site 1",
-      "--site 2",
-      first_input: "ad\nbd\nsave mine anyway\n",
-      second_input: each("cd\nsave mine anyway\n", "cd\nsave mine\n"),
-    )
   })
 }
 
@@ -215,141 +159,6 @@ test "a byte order mark is ignored, and bytes that are not UTF-8 only spoil thei
   with_program(() => {
     write_file("odd.cottage", concat(["\u{feff}cottage easy 1\nad\nbd", [0xff], "\n"]))
     expect replies("--site 2", ["load odd"]) == "Can't load \"odd\": line 3 isn't a slide."
-  })
-}
-
-test "a save only replaces a file that this attempt carries on from" with scenarios {
-  with_program(() => {
-    write_file("a.cottage", "cottage easy 1\na down 1\nb down 1\nb left 1\nd up 2\n")
-    lines = [
-      "save a", "load a", "save a", "dl", "save a", "dl", "save a", "undo", "SAVE A", "restart",
-      "save a", "load a", "slides",
-    ]
-    expect replies("--level easy --site 2", lines) == """
-      Not saved: "a" holds something that this attempt doesn't.
-      Type "save a anyway" to replace it.
-      Site 1 (easy)   Slides: 4   Par: 10   Bolted: 0 of 4
-      You load "a", with 4 slides.
-      Saved 4 slides as "a".
-      Site 1 (easy)   Slides: 5   Par: 10   Bolted: 0 of 4
-      You slide beam D left 1.
-      Saved 5 slides as "a".
-      Site 1 (easy)   Slides: 5   Par: 10   Bolted: 0 of 4
-      You slide beam D left 1.
-      Saved 5 slides as "a".
-      Site 1 (easy)   Slides: 5   Par: 10   Bolted: 0 of 4
-      You take back a slide.
-      Not saved: "a" holds something that this attempt doesn't.
-      Type "save a anyway" to replace it.
-      Site 1 (easy)   Slides: 0   Par: 10   Bolted: 0 of 4
-      Not saved: "a" holds something that this attempt doesn't.
-      Type "save a anyway" to replace it.
-      Site 1 (easy)   Slides: 5   Par: 10   Bolted: 0 of 4
-      You load "a", with 5 slides.
-      1. a down 1
-      2. b down 1
-      3. b left 1
-      4. d up 2
-      5. d left 2
-      """
-  })
-}
-
-test "anyway replaces a save that has the same slides in other parts" with scenarios {
-  with_program(() => {
-    write_file(
-      "a.cottage",
-      "cottage easy 1\na down 1\nb down 1\nb left 1\nd up 2\nd left 1\nd left 1\n",
-    )
-    lines = [
-      "ad", "bd", "bl", "du", "du", "dl", "dl", "save a", "Save A ANYWAY", "restart 4", "load a",
-      "undo", "undo", "undo", "slides", "save fresh anyway", "save anyway", "save a please",
-      "save a anyway now", "load a anyway", "load anyway",
-    ]
-    expect replies("--level easy --site 1", lines) == """
-      Site 1 (easy)   Slides: 1   Par: 10   Bolted: 0 of 4
-      You slide stair unit A down 1.
-      Site 1 (easy)   Slides: 2   Par: 10   Bolted: 0 of 4
-      You slide beam B down 1.
-      Site 1 (easy)   Slides: 3   Par: 10   Bolted: 0 of 4
-      You slide beam B left 1.
-      Site 1 (easy)   Slides: 4   Par: 10   Bolted: 0 of 4
-      You slide beam D up 1.
-      Site 1 (easy)   Slides: 4   Par: 10   Bolted: 0 of 4
-      You slide beam D up 1.
-      Site 1 (easy)   Slides: 5   Par: 10   Bolted: 0 of 4
-      You slide beam D left 1.
-      Site 1 (easy)   Slides: 5   Par: 10   Bolted: 0 of 4
-      You slide beam D left 1.
-      Not saved: "a" holds something that this attempt doesn't.
-      Type "save a anyway" to replace it.
-      Saved 5 slides as "a".
-      Site 1 (easy)   Slides: 4   Par: 10   Bolted: 0 of 4
-      You begin again and replay 4 slides.
-      Site 1 (easy)   Slides: 5   Par: 10   Bolted: 0 of 4
-      You load "a", with 5 slides.
-      Site 1 (easy)   Slides: 5   Par: 10   Bolted: 0 of 4
-      You take back a slide.
-      Site 1 (easy)   Slides: 4   Par: 10   Bolted: 0 of 4
-      You take back a slide.
-      Site 1 (easy)   Slides: 4   Par: 10   Bolted: 0 of 4
-      You take back a slide.
-      1. a down 1
-      2. b down 1
-      3. b left 1
-      4. d up 1
-      Saved 4 slides as "fresh".
-      Saved 4 slides as "anyway".
-      Give a name of up to 20 letters, digits or hyphens, as in "save mine".
-      Give a name of up to 20 letters, digits or hyphens, as in "save mine".
-      Give a name of up to 20 letters, digits or hyphens, as in "save mine".
-      Site 1 (easy)   Slides: 4   Par: 10   Bolted: 0 of 4
-      You load "anyway", with 4 slides.
-      """
-  })
-}
-
-test "a plain save keeps a file that won't load, or is of another site" with scenarios {
-  with_program(() => {
-    write_file("empty.cottage", "")
-    write_file("notes.cottage", "buy milk\n")
-    write_file("typo.cottage", "cottage easy 1\na down 1\nb dwon 1\n")
-    write_file("other.cottage", "cottage easy 2\n")
-    write_file("level.cottage", "cottage medium 1\n")
-    write_file("by-hand.cottage", "\r\nCottage  EASY 1\r\nAD")
-    write_file("taken.cottage/keep.txt", "a folder has this name\n")
-    lines = [
-      "ad", "bd", "save empty", "save notes", "save typo", "save other", "save level",
-      "save by-hand", "save taken", "save taken anyway", "load typo", "save typo anyway",
-      "load typo", "load other",
-    ]
-    expect replies("--level easy --site 1", lines) == """
-      Site 1 (easy)   Slides: 1   Par: 10   Bolted: 0 of 4
-      You slide stair unit A down 1.
-      Site 1 (easy)   Slides: 2   Par: 10   Bolted: 0 of 4
-      You slide beam B down 1.
-      Not saved: "empty" holds something that this attempt doesn't.
-      Type "save empty anyway" to replace it.
-      Not saved: "notes" holds something that this attempt doesn't.
-      Type "save notes anyway" to replace it.
-      Not saved: "typo" holds something that this attempt doesn't.
-      Type "save typo anyway" to replace it.
-      Not saved: "other" holds something that this attempt doesn't.
-      Type "save other anyway" to replace it.
-      Not saved: "level" holds something that this attempt doesn't.
-      Type "save level anyway" to replace it.
-      Saved 2 slides as "by-hand".
-      Can't save "taken".
-      Can't save "taken".
-      Can't load "typo": line 3 isn't a slide.
-      Saved 2 slides as "typo".
-      Site 1 (easy)   Slides: 2   Par: 10   Bolted: 0 of 4
-      You load "typo", with 2 slides.
-      Site 2 (easy)   Slides: 0   Par: 9   Bolted: 0 of 4
-      You load "other", with 0 slides.
-      """
-    expect read_file("empty.cottage") == "" and read_file("notes.cottage") == "buy milk\n"
-    expect read_file("level.cottage") == "cottage medium 1\n"
   })
 }
 

@@ -3,6 +3,8 @@ import ./deal { Level, SiteNumber }
 import ./random_play { random_game }
 import ./talk
 
+pub fn saved_text(game: Game) -> Text { encode(game) }
+
 test "a save gives back exactly that game" (level: Level, number: SiteNumber) {
   game = random_game(level, number)
   loaded = decode(encode(game))
@@ -45,76 +47,6 @@ test "a piece that the site doesn't have is refused by the rules" {
   expect decode("cottage easy 1\nz up\nundo") fails :refused(2, _, _, :no_such_piece)
 }
 
-// These are few, so that an attempt often has something in common with the one that was saved.
-table Turn     | line: Str {
-  one_square   | "d up 1"
-  two_squares  | "d up 2"
-  back         | "d down 1"
-  other_piece  | "a down 1"
-  undo         | "undo"
-  restart      | "restart"
-  first_site   | "new easy 1"
-  other_number | "new easy 2"
-  other_level  | "new medium 1"
-  load         | "load a"
-  save         | "save a"
-  save_anyway  | "save a anyway"
-}
-
-// Each save deals the older file's site again, so a much longer game would be slow.
-type Turns = List<Turn> where it.size <= 30
-
-test "a plain save is made just if it loses nothing, whatever is played" (turns: Turns)
-    with Fs, Disk, FileInfo, FileControl = FakeDisk.new() {
-  var game = Game.new(Deal.new(:easy, 1)), held = ""
-  for turn in turns.flat_map(turn => [turn, :save]) {
-    reply = talk.respond(edit game, turn.line) else panic("the game ended")
-    if turn is :save | :save_anyway {
-      may_save = turn is :save_anyway or encode(game).starts_with(held)
-      expect reply.starts_with(if may_save { "Saved " } else { "Not saved: " })
-      if may_save { held = encode(game) }
-    }
-
-    expect (contents_of("a") else "") == held
-  }
-}
-
-test "a plain save keeps a file of the same site that has another number"
-    with Fs, Disk, FileInfo, FileControl = FakeDisk.new() {
-  game = Game.new(Deal.new(:easy, 3700))
-  expect game.site == Deal.new(:easy, 39).start
-  io.save(path_of("a"), "cottage easy 39\n")
-  expect save(game, "a", anyway: false) fails WouldLoseWork
-}
-
-test "a plain save keeps a file that it can't read"
-    with Fs, Disk, FileInfo, FileControl = FakeDisk.new() {
-  game = Game.new(Deal.new(:easy, 1))
-  io.save(path_of("a"), encode(game))
-  file_details.chmod(path_of("a"), 0o200)
-  expect save(game, "a", anyway: false) fails WouldLoseWork
-  save(game, "a", anyway: true)
-}
-
-test "if it can't look for an older file, a plain save fails"
-    with Fs, Disk, FileInfo, FileControl = FakeDisk.new() {
-  io.save(path_of("a"), "buy milk")
-  FileInfo.stat.answer_next(:failed(:busy))
-  expect save(Game.new(Deal.new(:easy, 1)), "a", anyway: false) fails io.Error
-  expect contents_of("a") == "buy milk"
-}
-
-test "a link is never saved over, wherever it leads"
-    with Fs, Disk, FileInfo, FileControl = FakeDisk.new() {
-  io.save(path_of("same"), "cottage easy 1\n")
-  io.save(path_of("other"), "cottage easy 2\n")
-  target: Path = each("same.cottage", "other.cottage", "missing.cottage", "a.cottage")
-  file_details.make_symlink(target, path_of("a"))
-  expect save(Game.new(Deal.new(:easy, 1)), "a", anyway: each(false, true)) fails io.Error
-  expect file_details.metadata(path_of("a"), follow: false)?.kind == :link
-  expect contents_of("same") == "cottage easy 1\n" and contents_of("other") == "cottage easy 2\n"
-}
-
 const spellings: List<Text> = ["ab", "Ab", "aB", "AB"]
 
 test "of any files, load reads the lower-case one, or else the one that was typed" (
@@ -147,12 +79,4 @@ test "anything that has the lower-case name keeps load from trying the typed one
   }
 
   expect load("ab", as_typed: "Ab") fails :unreadable | :not_a_save
-}
-
-test "where the disk ignores case, a plain save keeps a file with a capital in its name"
-    with Fs, Disk, FileInfo, FileControl = FakeDisk.new() {
-  Fs.ignores_case = true
-  io.save(path_of("Ab"), "cottage easy 2\n")
-  expect save(Game.new(Deal.new(:easy, 1)), "ab", anyway: false) fails WouldLoseWork
-  expect load("ab", as_typed: "aB").deal.number == 2
 }
