@@ -1,4 +1,8 @@
-// A shortest solution to this site.
+// Refusals, bolting, the score, "slides", "new" and "help". Other rules' tests share the helpers.
+import server/scenarios
+import ./main { replies, with_program }
+
+// A shortest solution to easy site 1.
 pub const solution = ["ad", "bd", "bl", "du2", "dl3", "cu3", "ar3", "au", "bd", "dd"]
 
 pub fn first_site() -> Game { Game.new(Deal.new(:easy, 1)) }
@@ -31,6 +35,40 @@ test "a line that isn't a command gets advice, and changes nothing" {
   expect say(edit game, ["a up 0"]).starts_with("Say how many squares to slide")
   expect say(edit game, ["new tricky"]).starts_with("Choose easy, medium or hard")
   expect say(edit game, ["look"]) == before
+}
+
+test "refusals, typing mistakes and short commands change nothing, and q ends the game"
+    with scenarios {
+  with_program(() => {
+    lines = [
+      "u",
+      "b right",
+      "b down",
+      "e left",
+      "a north",
+      "quit now",
+      "a down 0",
+      "a down 9223372036854775808",
+      "a down 9223372036854775807",
+      "",
+      "h",
+      "q",
+      "ad",
+    ]
+    expect replies("--level easy --site 1", lines) == """
+      There's no slide to take back.
+      No: beam B would hit the cottage.
+      No: beam B would hit stair unit A.
+      There's no piece E.
+      I don't know that command. Try "a left 2", or "help".
+      I don't know that command. Try "a left 2", or "help".
+      Say how many squares to slide, from 1 up, as in "a left 2".
+      Say how many squares to slide, from 1 up, as in "a left 2".
+      No: stair unit A would leave the lot.
+      Site 1 (easy)   Slides: 0   Par: 10   Bolted: 0 of 4
+      Try "a down 1". You can finish in 10 slides.
+      """
+  })
 }
 
 test "a delivered piece is bolted down" {
@@ -77,6 +115,27 @@ test "new deals another site, at the same level unless it's told otherwise" {
 
   Random.below.answer_next(41)
   expect say(edit game, ["new"]).contains("Site 42 (medium)")
+}
+
+test "new takes any number from 1 to the largest, and refuses anything else" with scenarios {
+  with_program(() => {
+    lines = [
+      "new 2",
+      "new tricky",
+      "new 0",
+      "new easy 9223372036854775808",
+      "NEW Easy 9223372036854775807",
+      "slides",
+    ]
+    expect replies("--level hard --site 12", lines) == """
+      Site 2 (hard)   Slides: 0   Par: 30   Bolted: 0 of 7
+      Choose easy, medium or hard, and a number from 1 up, as in "new hard 12".
+      Choose easy, medium or hard, and a number from 1 up, as in "new hard 12".
+      Choose easy, medium or hard, and a number from 1 up, as in "new hard 12".
+      Site 9223372036854775807 (easy)   Slides: 0   Par: 10   Bolted: 0 of 4
+      No slides yet.
+      """
+  })
 }
 
 test "help covers keeping an attempt, hints and slides that join" {
