@@ -1,8 +1,12 @@
-"""Runs the built program through pipes for a script, and reads its drawings."""
+"""Runs the built program through pipes for a script, and reads its replies and drawings."""
+import collections
 import os
 import re
 import signal
 import subprocess
+
+# The slide is a piece's capital letter, a direction and a distance.
+Hint = collections.namedtuple("Hint", "slide slides_left warnings")
 
 signal.alarm(120)  # A reply that's never flushed would otherwise hang the test.
 game = subprocess.Popen([os.environ["PROGRAM"]], stdin=subprocess.PIPE, stdout=subprocess.PIPE)
@@ -17,10 +21,20 @@ def read_until(start):
     return lines
 
 
-def ask(command, start):
-    game.stdin.write(command + b"\n")
+def ask(command):
+    """Returns the lines of the reply. A surrogate in the command is sent as a raw byte."""
+    # Replies vary in length, so this marks the end with a slide that's always refused.
+    game.stdin.write(f"{command}\nz up\n".encode(errors="surrogateescape"))
     game.stdin.flush()
-    return read_until(start)
+    return read_until("There's no piece Z.")[:-1]
+
+
+def ask_for_hint():
+    advice, *warnings = ask("hint")
+    found = re.fullmatch(r'Try "(\w) (\w+) (\d+)"\. You can finish in (\d+) slides?\.\n', advice)
+    assert found, advice
+    letter, direction, distance, slides_left = found.groups()
+    return Hint((letter.upper(), direction, int(distance)), int(slides_left), warnings)
 
 
 def panels(lines):
@@ -58,7 +72,7 @@ def squares(panel, mark):
 
 def deal(level, number):
     """Returns the site, its plan and its par."""
-    lines = ask(f"new {level} {number}".encode(), "Site ")
+    lines = ask(f"new {level} {number}")
     return *panels(lines), int(re.search(r"Par: (\d+)", lines[-1])[1])
 
 

@@ -7,7 +7,7 @@ import collections
 import random
 
 from rules import STEPS, attempt, can_walk_out, is_bolted, name, pieces, trail
-from terminal import ask, deal, leave, outlines, panels, squares
+from terminal import ask, ask_for_hint, deal, leave, outlines, panels, squares
 
 HOPELESS = "A bolted piece is in the way, so this site can't be finished.\n"
 Part = collections.namedtuple("Part", "letter direction distance bolts before")
@@ -40,10 +40,14 @@ class Player:
 
     def send(self, command, expected_pieces):
         """Returns the last line of the reply, and checks the drawing that "look" then gives."""
-        # Replies vary in length, so the first line of the help marks where this one ends.
-        *earlier, reply, _ = ask(f"{command}\nhelp".encode(), "Slide each piece")
+        *earlier, reply = ask(command)
         assert reply.startswith('Type "restart') == (earlier[-1:] == [HOPELESS]), command
-        lines = ask(b"look", "Site ")
+        self.check_drawing(command, expected_pieces)
+        return reply
+
+    def check_drawing(self, command, expected_pieces):
+        """Checks what "look" draws after this command, and remembers the site."""
+        lines = ask("look")
         self.site, plan = panels(lines)
         assert pieces(self.site) == expected_pieces, command
 
@@ -58,7 +62,6 @@ class Player:
         assert outlines(lines) == [borders(self.site, "^ABCDEFG"), borders(plan, "^abcdefg")]
         off_path = {square for square, tile in self.site.items() if tile[0] != "░"}
         assert can_walk_out(self.site, off_path), "the path that's drawn doesn't lead out"
-        return reply
 
     def is_finished(self):
         return all(is_bolted(self.site, self.plan, letter) for letter in self.start)
@@ -150,19 +153,21 @@ class Player:
         assert reply == (usual if self.safe_count is None else self.warning()), reply
         lines = [f"{n}. {listed(parts)}\n" for n, parts in enumerate(self.history, 1)]
         lines = lines or ["No slides yet.\n"]
-        assert ask(b"slides", lines[-1]) == lines
+        assert ask("slides") == lines
 
     def hint(self):
-        """Returns the slide and how many are left, or none if the player has been warned."""
-        reply = self.send("hint", pieces(self.site))
-        if self.safe_count is not None:
-            assert reply == self.warning(), reply
+        """Returns the hint, or none if the site is finished or the player has been warned."""
+        before = pieces(self.site)
+        if self.is_finished():
+            assert self.send("hint", before) == "Every piece is bolted down.\n"
             return None
-        advice, *warnings, _ = ask(b"hint\nz up", "There's no piece Z.")
-        assert advice.startswith("Try ") and reply == [advice, *warnings][-1], (advice, reply)
-        _, slide, rest = advice.split('"')
-        letter, direction, distance = slide.split()
-        return (letter.upper(), direction, int(distance)), int(rest.split()[-2])
+        if self.safe_count is not None:
+            assert self.send("hint", before) == self.warning()
+            return None
+        hint = ask_for_hint()
+        assert HOPELESS not in hint.warnings, hint
+        self.check_drawing("hint", before)
+        return hint
 
 
 def wander(level, number):
@@ -196,12 +201,14 @@ def wander(level, number):
             player.save_and_load()
 
     # Wherever that has left the pieces, the hints finish the site in as many slides as they say.
-    if player.is_finished() or not player.hint():
+    hint = player.hint()
+    if not hint:
         player.restart()
-    for left in range(player.hint()[1], 0, -1):
-        slide, promised = player.hint()
-        assert promised == left
-        player.slide(*slide)
+        hint = player.hint()
+    for slides_left in range(hint.slides_left, 0, -1):
+        assert hint.slides_left == slides_left, hint
+        player.slide(*hint.slide)
+        hint = player.hint()
     assert player.is_finished()
 
 
