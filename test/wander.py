@@ -1,7 +1,8 @@
 #!/usr/bin/env python3
 """Plays the built program badly, and checks each reply and drawing against the plain rules.
 
-The proofs stop at Game, so this covers the code between it and the player.
+The proofs say what each command does to the game once it's been read, but not how a line is read or
+what's printed. This covers those, by judging the program only by what a player sees.
 """
 import collections
 import random
@@ -10,6 +11,22 @@ from rules import STEPS, attempt, can_walk_out, is_bolted, name, pieces, trail
 from terminal import ask, ask_for_hint, deal, leave, outlines, panels, squares
 
 HOPELESS = "A bolted piece is in the way, so this site can't be finished.\n"
+# How many turns of each kind a game has, on average.
+TURN_WEIGHTS = {
+    "any slide": 45,  # Most of these are refused.
+    "allowed slide": 68,
+    "undo": 20,
+    "hint": 17,
+    "restart": 2,
+    "restart N": 3,
+    "save and load": 5,
+}
+# Between them, the games have to meet each of these often enough to have tried it.
+EVENTS = [
+    "refused", "joined", "bolted", "warned", "rescued", "finished",
+    "undone", "part undone", "undo refused", "saved", "saved anyway", "loaded",
+]
+
 Part = collections.namedtuple("Part", "letter direction distance bolts before")
 seen = collections.Counter()
 saved = []  # What the one save holds: its level and number, and then each part.
@@ -32,7 +49,7 @@ class Player:
         self.site, self.plan, self.par = deal(level, number)
         self.name = (level, number)
         self.start = pieces(self.site)
-        self.history = []  # Each slide that counts, as a list of the parts that were typed.
+        self.slides = []  # Each slide that counts, as a list of the parts that were typed.
         self.safe_count = None  # Once the site is hopeless, how many slides came before that.
 
     def warning(self):
@@ -52,7 +69,7 @@ class Player:
         assert pieces(self.site) == expected_pieces, command
 
         bolted = [letter for letter in self.start if is_bolted(self.site, self.plan, letter)]
-        status = f"Slides: {len(self.history)}   Par: {self.par}   Bolted: {len(bolted)} of "
+        status = f"Slides: {len(self.slides)}   Par: {self.par}   Bolted: {len(bolted)} of "
         assert lines[-1].endswith(f"{status}{len(self.start)}\n"), (command, lines[-1])
         for letter, place in expected_pieces.items():
             assert squares(plan, letter.lower()) == squares(self.plan, letter.lower())
@@ -79,14 +96,14 @@ class Player:
 
         bolts = places[-1] == squares(self.plan, letter.lower())
         part = Part(letter, direction, distance, bolts, before)
-        if self.history and self.history[-1][-1][:2] == (letter, direction):
-            self.history[-1].append(part)
+        if self.slides and self.slides[-1][-1][:2] == (letter, direction):
+            self.slides[-1].append(part)
             seen["joined"] += 1
         else:
-            self.history.append([part])
+            self.slides.append([part])
         reply = self.send(command, {**before, letter: places[-1]})
         if self.is_finished():
-            extra = len(self.history) - self.par
+            extra = len(self.slides) - self.par
             assert extra >= 0
             assert reply.startswith(f"That's {extra} over par." if extra else "That's par,"), reply
             seen["finished"] += 1
@@ -94,7 +111,7 @@ class Player:
             assert reply == f"You slide {piece} {direction} {distance}.\n", reply
         elif reply.startswith('Type "restart'):
             if self.safe_count is None:
-                self.safe_count = len(self.history) - 1
+                self.safe_count = len(self.slides) - 1
             assert reply == self.warning(), reply
             seen["warned"] += 1
         else:
@@ -102,27 +119,27 @@ class Player:
             seen["bolted"] += 1
 
     def undo(self):
-        if not self.history:
+        if not self.slides:
             assert self.send("undo", pieces(self.site)) == "There's no slide to take back.\n"
-        elif self.history[-1][-1].bolts:
+        elif self.slides[-1][-1].bolts:
             assert self.send("undo", pieces(self.site)).startswith("That slide bolted")
             seen["undo refused"] += 1
         else:
-            part = self.history[-1].pop()
-            if self.history[-1]:
+            part = self.slides[-1].pop()
+            if self.slides[-1]:
                 seen["part undone"] += 1
             else:
-                self.history.pop()
+                self.slides.pop()
             assert self.send("undo", part.before) == "You take back a slide.\n"
             seen["undone"] += 1
 
     def restart(self):
-        self.history, self.safe_count = [], None
+        self.slides, self.safe_count = [], None
         self.send("restart", self.start)
 
     def restart_keeping(self, kept):
-        expected = self.history[kept][0].before if kept < len(self.history) else pieces(self.site)
-        del self.history[kept:]
+        expected = self.slides[kept][0].before if kept < len(self.slides) else pieces(self.site)
+        del self.slides[kept:]
         if self.safe_count is not None and kept <= self.safe_count:
             self.safe_count = None
             seen["rescued"] += 1
@@ -130,7 +147,7 @@ class Player:
         self.check_news(reply, f"You begin again and replay {self.count()}.\n")
 
     def save_and_load(self):
-        current = [self.name, *(part[:3] for parts in self.history for part in parts)]
+        current = [self.name, *(part[:3] for parts in self.slides for part in parts)]
         reply = self.send("save it", pieces(self.site))
         if current[: len(saved)] == saved:
             seen["saved"] += 1
@@ -146,12 +163,12 @@ class Player:
         seen["loaded"] += 1
 
     def count(self):
-        return "1 slide" if len(self.history) == 1 else f"{len(self.history)} slides"
+        return "1 slide" if len(self.slides) == 1 else f"{len(self.slides)} slides"
 
     def check_news(self, reply, usual):
         """Checks the end of the reply to "restart N" or a load, and the slides that then count."""
         assert reply == (usual if self.safe_count is None else self.warning()), reply
-        lines = [f"{n}. {listed(parts)}\n" for n, parts in enumerate(self.history, 1)]
+        lines = [f"{n}. {listed(parts)}\n" for n, parts in enumerate(self.slides, 1)]
         lines = lines or ["No slides yet.\n"]
         assert ask("slides") == lines
 
@@ -165,40 +182,43 @@ class Player:
             assert self.send("hint", before) == self.warning()
             return None
         hint = ask_for_hint()
-        assert HOPELESS not in hint.warnings, hint
+        assert all(line.startswith("Type it in one go") for line in hint.warnings), hint
         self.check_drawing("hint", before)
         return hint
 
 
-def wander(level, number):
-    player, rng = Player(level, number), random.Random(number)
-    keeper = random.Random(f"{level} {number}")
-    for _ in range(150):
-        if player.is_finished():
-            player.restart()
-        slides = [(p, way, far) for p in player.start for way in STEPS for far in (1, 2, 3, 5)]
-        rng.shuffle(slides)
-        allowed = (slide for slide in slides if trail(player.site, player.plan, *slide))
-        roll = rng.random()
-        if roll < 0.3:
-            player.slide(*slides[0])  # Most of these are refused.
-        elif roll < 0.75:
-            player.slide(*next(allowed, slides[0]))
-        elif roll < 0.88:
-            player.undo()
-        elif roll < 0.99:
-            player.hint()
-        else:
-            player.restart()
+def shuffled_slides(player, rng):
+    slides = [(p, way, far) for p in player.start for way in STEPS for far in (1, 2, 3, 5)]
+    rng.shuffle(slides)
+    return slides
 
-        # These have their own dice, so that they come between the moves above.
-        roll = keeper.random()
+
+def take_turn(player, rng):
+    [kind] = rng.choices(list(TURN_WEIGHTS), TURN_WEIGHTS.values())
+    if kind == "any slide":
+        player.slide(*shuffled_slides(player, rng)[0])
+    elif kind == "allowed slide":
+        slides = shuffled_slides(player, rng)
+        allowed = (slide for slide in slides if trail(player.site, player.plan, *slide))
+        player.slide(*next(allowed, slides[0]))
+    elif kind == "undo":
+        player.undo()
+    elif kind == "hint":
+        player.hint()
+    elif kind == "restart":
+        player.restart()
+    elif kind == "restart N":
+        player.restart_keeping(rng.randint(0, len(player.slides)))
+    else:
+        player.save_and_load()
+
+
+def wander(level, number):
+    player, rng = Player(level, number), random.Random(f"{level} {number}")
+    for _ in range(sum(TURN_WEIGHTS.values())):
         if player.is_finished():
-            continue
-        if roll < 0.02:
-            player.restart_keeping(keeper.randint(0, len(player.history)))
-        elif roll < 0.05:
-            player.save_and_load()
+            player.restart()
+        take_turn(player, rng)
 
     # Wherever that has left the pieces, the hints finish the site in as many slides as they say.
     hint = player.hint()
@@ -213,10 +233,8 @@ def wander(level, number):
 
 
 for level in ["easy", "medium", "hard"]:
-    for number in range(1, 11):
+    for number in range(1, 13):
         wander(level, number)
 leave()
-EVENTS = ["refused", "bolted", "warned", "finished", "undone", "undo refused", "rescued", "loaded"]
-EVENTS += ["joined", "part undone", "saved", "saved anyway"]
 for event in EVENTS:
     assert seen[event] >= 10, f"the games hardly tried this: {event}"
