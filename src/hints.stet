@@ -45,11 +45,15 @@ fn joining_solution(game: Game, size: Size) -> List<Slide>? {
 
     first = Slide { ..last, distance }
     var next = copy game.site
-    proof site.goes_on(game.site, next)  // No solution begins with a slide that's refused.
+
+    // No solution begins with a slide that's refused.
+    proof site.solution_drops_first(game.site, next)
     next.slide(first) catch _ { continue }
-    proof site.goes_on(game.site, next)  // The rest of one that begins this way is a solution too.
+
+    // The rest of one that begins this way is a solution too.
+    proof site.solution_drops_first(game.site, next)
     rest = game.deal.survey.solve(next) else continue
-    proof site.goes_back(game.site, first, next, rest)
+    proof site.solution_adds_first(game.site, first, next, rest)
     if rest.size < size { return [first] + rest }
   }
 

@@ -45,7 +45,7 @@ pub proof fn hints_lead_on(game: Game, next: Game) {
   // They only run out when the site is finished.
   claim if best_solution(game) returns some(slides) { slides.is_empty() == game.site.is_finished() }
 
-  site.goes_on(game.site, next.site)
+  site.solution_drops_first(game.site, next.site)
 }
 
 // Typing a hint never raises the count that the hints end with, so they do end with the lowest.
@@ -58,7 +58,7 @@ pub proof fn hints_keep_their_count(game: Game, next: Game) {
     count_of(next.parts + rest) <= count_of(game.parts + slides)
   }
 
-  site.goes_on(game.site, next.site)
+  site.solution_drops_first(game.site, next.site)
   prove every slides: List<Slide> {
     if slides.size > 0 and next.parts == game.parts + [slides[0]] {
       next.parts + slides[1..] == game.parts + slides

@@ -80,8 +80,8 @@ pub proof fn joined_leads_there_too(start: Site, parts: [Slide], end: Site) {
             leads_to(start, joined(parts), end)
           }
         } by {
-          site.is_short(before, first, middle)
-          site.is_short(middle, last, end)
+          site.fits_the_lot(before)
+          site.fits_the_lot(middle)
           site.adds_up(before, first, middle, last, end, added(first, last))
         }
       }

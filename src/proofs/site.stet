@@ -52,7 +52,7 @@ pub proof fn stops_at(start: Site, slides: [Slide], at: Int, reached: Site, end:
 }
 
 // After a solution's first slide, the rest of it is a solution.
-pub proof fn goes_on(start: Site, next: Site) {
+pub proof fn solution_drops_first(start: Site, next: Site) {
   claim every slides: List<Slide> {
     if slides.size > 0 and is_solution(start, slides) {
       is_legal(start.lot, start.pieces, slides[0])
@@ -72,7 +72,7 @@ pub proof fn goes_on(start: Site, next: Site) {
 }
 
 // A slide and then a solution make a solution.
-pub proof fn goes_back(start: Site, first: Slide, next: Site, rest: [Slide]) {
+pub proof fn solution_adds_first(start: Site, first: Slide, next: Site, rest: [Slide]) {
   require is_slide(start, first, next), is_solution(next, rest)
   claim is_solution(start, [first] + rest)
 
@@ -136,10 +136,9 @@ proof fn stays_hopeless(before: Site, slide: Slide, after: Site) {
     if is_hopeless(before) { not is_solution(after, rest.slides) }
   } by {
     whole = Sequence { slides: [slide] + rest.slides }
-    prove every end: Site {
-      if leads_to(after, rest.slides, end) { leads_to(before, whole.slides, end) }
-    } by {
-      adds_first(before, slide, after, rest.slides, end)
+    if is_solution(after, rest.slides) {
+      solution_adds_first(before, slide, after, rest.slides)
+      prove is_solution(before, whole.slides)
     }
   }
 }
@@ -251,12 +250,6 @@ proof fn retraces(before: [Piece], slide: Slide, after: [Piece], steps: Int) {
     covers(after, slide.reversed(), steps, square)
       == covers(before, slide, slide.distance - steps, square)
   }
-}
-
-// No slide is as long as the largest lot is wide.
-pub proof fn is_short(before: Site, slide: Slide, after: Site) {
-  require is_slide(before, slide, after)
-  claim slide.distance < 7
 }
 
 // A piece would leave the lot before it had gone the length of the longer side.
