@@ -4,7 +4,8 @@
 // Dealing tries millions of slides, so this module has its own copy of the rules, on sets of bits.
 // That copy is proved to allow just the slides that the real rules do, except that it lets a bolted
 // piece move.
-part proofs/survey, proofs/encoding, proofs/rules, proofs/lawful, proofs/way_back, proofs/fence
+part proofs/bits, proofs/survey, proofs/encoding
+part proofs/rules, proofs/lawful, proofs/way_back, proofs/fence
 
 import ./lot { Direction, Lot, Square, is_ground, leads_out, share_a_side, starts_at_door }
 import ./site {

@@ -35,10 +35,6 @@ spec fn position_for(site: Site) -> Position {
   packed(site.pieces.map(piece => bits(piece.squares)))
 }
 
-spec fn shape_of(set: Squares) -> Squares {
-  if set == 0 { 0 } else { set >> set.trailing_zeros() }
-}
-
 spec fn fits_a_board(site: Site) -> Bool {
   site.pieces.size <= 8 and every piece in site.pieces {
     piece.foundation.size > 0 and every square in piece.foundation { is_on_lot(site.lot, square) }
@@ -89,16 +85,6 @@ proof fn is_placed(board: Board, site: Site, index: Int) {
   prove byte_at(board.finished, index) == bits(piece.foundation).trailing_zeros()
 }
 
-// The second set is the first with every bit moved by this offset, and none lost.
-spec fn is_offset(from: Squares, offset: Int, to: Squares) -> Bool {
-  (every k in 0..64 {
-    if has_bit(from, k) { has_bit(to, k + offset) }
-  })
-    and every k in 0..64 {
-      if has_bit(to, k) { has_bit(from, k - offset) }
-    }
-}
-
 proof fn moves_bits(from: [Square], offset: Int, to: [Square]) {
   require from.size == to.size,
     every i in 0..from.size {
@@ -108,37 +94,4 @@ proof fn moves_bits(from: [Square], offset: Int, to: [Square]) {
     }
 
   claim is_offset(bits(from), offset, bits(to))
-}
-
-proof fn keeps_shape(from: Squares, offset: Int, to: Squares) {
-  require from != 0, is_offset(from, offset, to)
-  claim to != 0 and to.trailing_zeros() == from.trailing_zeros() + offset
-  claim shape_of(from) <<% to.trailing_zeros() == to and shape_of(to) == shape_of(from)
-
-  finds_first_bit(from)
-  same_bits(shape_of(from) <<% to.trailing_zeros(), to)
-
-  same_bits(shape_of(to), shape_of(from))
-}
-
-proof fn finds_first_bit(set: u64) {
-  claim if set != 0 { has_bit(set, set.trailing_zeros()) }
-  claim every k in 0..64 {
-    if has_bit(set, k) { set != 0 and set.trailing_zeros() <= k }
-  }
-}
-
-proof fn shifts_up(set: u64, count: Int, k: Int) {
-  require 0 <= count < 64
-  claim if 0 <= k < 64 { has_bit(set <<% count, k) == has_bit(set, k - count) }
-}
-
-proof fn shifts_down(set: u64, count: Int, k: Int) {
-  require 0 <= count < 64
-  claim if 0 <= k < 64 { has_bit(set >> count, k) == has_bit(set, k + count) }
-}
-
-proof fn same_bits(a: u64, b: u64) {
-  require every k in 0..64 { has_bit(a, k) == has_bit(b, k) }
-  claim a == b
 }

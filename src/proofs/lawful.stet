@@ -193,6 +193,7 @@ proof fn finds_way_out(board: Board, lot: Lot, free: Squares, reached: Squares, 
       if not has_bit(reached, bit) { walks_on(lot, free, bit, direction, length) }
     }
 
+    // Each round adds a square, so her walk is found within 64 of them.
     counts_more(reached, further, (further & ~reached).trailing_zeros(), 64)
     finds_way_out(board, lot, free, reached | further, length + 1)
   }
@@ -220,16 +221,5 @@ proof fn walks_on(lot: Lot, free: Squares, bit: Int, direction: Direction, lengt
   } by {
     next = steps_from(path[path.size - 1], direction, 1)
     prove is_walk_to(lot, free, bit, path + [next])
-  }
-}
-
-// A set that gains a bit has more ones, so her walk is found within 64 rounds.
-proof fn counts_more(set: u64, more: u64, bit: Int, n: Int) {
-  require 0 <= n <= 64, has_bit(more, bit), not has_bit(set, bit)
-  claim count_ones(set | more, n) >= count_ones(set, n) + if bit < n { 1 } else { 0 }
-
-  if n > 0 {
-    counts_more(set, more, bit, n - 1)
-    combines(set, more, n - 1)
   }
 }

@@ -265,52 +265,3 @@ proof fn lands_in_place(board: Board, site: Site, slide: Slide, next: Site) {
 
   same_bytes(after(board, position_for(site), slide), position_for(next))
 }
-
-spec fn bit_offset(direction: Direction, steps: Int) -> Int {
-  match direction {
-    :up => -8 * steps
-    :down => 8 * steps
-    :left => -steps
-    :right => steps
-  }
-}
-
-proof fn steps_bit(set: Squares, direction: Direction, k: Int) {
-  claim has_bit(one_step(set, direction), k)
-    == (0 <= k < 64 and has_bit(set, k - bit_offset(direction, 1)))
-
-  shifts_up(set, 1, k)
-  shifts_up(set, 8, k)
-  shifts_down(set, 1, k)
-  shifts_down(set, 8, k)
-}
-
-proof fn steps_bits(set: Squares, direction: Direction, steps: Int, k: Int) {
-  require steps >= 0
-  claim has_bit(stepped(set, direction, steps), k)
-    == (0 <= k < 64 and has_bit(set, k - bit_offset(direction, steps)))
-
-  if steps > 0 {
-    steps_bit(stepped(set, direction, steps - 1), direction, k)
-    steps_bits(set, direction, steps - 1, k - bit_offset(direction, 1))
-  }
-}
-
-proof fn combines(a: u64, b: u64, k: Int) {
-  claim has_bit(a | b, k) == (has_bit(a, k) or has_bit(b, k))
-  claim has_bit(a & b, k) == (has_bit(a, k) and has_bit(b, k))
-  claim has_bit(a & ~b, k) == (has_bit(a, k) and not has_bit(b, k))
-}
-
-proof fn is_subset(part: u64, whole: u64) {
-  require every k in 0..64 {
-    if has_bit(part, k) { has_bit(whole, k) }
-  }
-
-  claim part & ~whole == 0
-}
-
-proof fn same_bytes(a: u64, b: u64) {
-  require every i in 0..8 { byte_at(a, i) == byte_at(b, i) }
-  claim a == b
-}

@@ -2,21 +2,6 @@
 // rules.stet ties them to the real rules.
 part of search
 
-spec fn byte_at(word: u64, index: Int) -> Int {
-  if 0 <= index < 8 { Int((word >> (8 * index)) & 0xff) } else { 0 }
-}
-
-spec fn with_byte(word: u64, index: Int, byte: Int) -> u64 {
-  claim if 0 <= byte < 256 {
-    every i in 0..8 {
-      byte_at(result, i) == if i == index { byte } else { byte_at(word, i) }
-    }
-  }
-
-  if not (0 <= index < 8 and 0 <= byte < 256) { return word }
-  (word & ~(u64(0xff) <<% (8 * index))) | (u64(byte) <<% (8 * index))
-}
-
 spec fn one_step(squares: Squares, direction: Direction) -> Squares {
   match direction {
     :up => squares >> 8
@@ -28,6 +13,36 @@ spec fn one_step(squares: Squares, direction: Direction) -> Squares {
 
 spec fn stepped(squares: Squares, direction: Direction, steps: Int) -> Squares {
   if steps <= 0 { squares } else { one_step(stepped(squares, direction, steps - 1), direction) }
+}
+
+spec fn bit_offset(direction: Direction, steps: Int) -> Int {
+  match direction {
+    :up => -8 * steps
+    :down => 8 * steps
+    :left => -steps
+    :right => steps
+  }
+}
+
+proof fn steps_bit(set: Squares, direction: Direction, k: Int) {
+  claim has_bit(one_step(set, direction), k)
+    == (0 <= k < 64 and has_bit(set, k - bit_offset(direction, 1)))
+
+  shifts_up(set, 1, k)
+  shifts_up(set, 8, k)
+  shifts_down(set, 1, k)
+  shifts_down(set, 8, k)
+}
+
+proof fn steps_bits(set: Squares, direction: Direction, steps: Int, k: Int) {
+  require steps >= 0
+  claim has_bit(stepped(set, direction, steps), k)
+    == (0 <= k < 64 and has_bit(set, k - bit_offset(direction, steps)))
+
+  if steps > 0 {
+    steps_bit(stepped(set, direction, steps - 1), direction, k)
+    steps_bits(set, direction, steps - 1, k - bit_offset(direction, 1))
+  }
 }
 
 // The squares that a piece stands on.
