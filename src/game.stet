@@ -43,6 +43,7 @@ pub fn Game.new(take deal: Deal) -> Game {
 pub fn Game.is_hopeless(self) -> Bool {
   claim result == is_hopeless(@site)
 
+  // The safe count only falls behind the attempt's count once a slide has gone wrong.
   proof safe_count_shows_hope(@deal.start, @parts, @safe_count, @site)
   @safe_count < @slide_count
 }

@@ -80,6 +80,7 @@ pub proof fn joined_leads_there_too(start: Site, parts: [Slide], end: Site) {
             leads_to(start, joined(parts), end)
           }
         } by {
+          // Both are short, so adding their distances never meets the cap.
           site.fits_the_lot(before)
           site.fits_the_lot(middle)
           site.adds_up(before, first, middle, last, end, added(first, last))

@@ -135,11 +135,7 @@ proof fn stays_hopeless(before: Site, slide: Slide, after: Site) {
   prove every rest: Sequence {
     if is_hopeless(before) { not is_solution(after, rest.slides) }
   } by {
-    whole = Sequence { slides: [slide] + rest.slides }
-    if is_solution(after, rest.slides) {
-      solution_adds_first(before, slide, after, rest.slides)
-      prove is_solution(before, whole.slides)
-    }
+    if is_solution(after, rest.slides) { solution_adds_first(before, slide, after, rest.slides) }
   }
 }
 
